@@ -1,0 +1,28 @@
+// Units are numbered from 0, and a group of them is a number with a bit for each.
+
+pub const max_units = 7  // This limit comes from the spec.
+
+pub type UnitCount = Int where 1 <= it <= max_units
+pub type Unit = Int where 0 <= it < max_units
+pub type Group = Int where 0 <= it < 1 << max_units
+
+pub fn alone(unit: Unit) -> Group { 1 << unit }
+
+// Returns the group that pays the whole bill. It has the highest number, so the groups that could
+// walk away from the bill are `1..everyone(unit_count)`.
+pub fn everyone(unit_count: UnitCount) -> Group { (1 << unit_count) - 1 }
+
+pub fn has(group: Group, unit: Unit) -> Bool { (group >> unit) & 1 == 1 }
+
+pub fn members(group: Group) -> List<Unit> {
+  var units = List<Unit>()
+  for unit in 0..max_units {
+    if has(group, unit) { units.push(unit) }
+  }
+
+  units
+}
+
+expect members(alone(6)) == [6]
+expect members(everyone(3)) == [0, 1, 2]
+expect members(0b101_0010) == [1, 4, 6]

@@ -1,0 +1,96 @@
+import ./samples { Sample, by_size, costs_by }
+
+test "one unit pays the whole bill" { expect find(by_size([500])) == Split { shares: [500] } }
+
+test "two units share their savings equally" {
+  expect find(Costs { unit_count: 2, alone: [0, 60, 50, 101] })
+    == Split { shares: [111, 91], parts_per_cent: 2 }
+}
+
+// From H. P. Young, "Cost Allocation" (1994): navigation, flood control and power, in $1,000s.
+test "the Tennessee Valley Authority's dam" {
+  alone: List<costs.Cost> = [0, 163_520, 140_826, 301_607, 250_096, 378_821, 367_370, 412_584]
+  expect find(Costs { unit_count: 3, alone }) == Split { shares: [116_234, 93_540, 202_810] }
+}
+
+test "a unit that makes every group cheaper is paid" {
+  expect find(Costs { unit_count: 2, alone: [0, 100, 10, 50] }) == Split { shares: [70, -20] }
+}
+
+test "a bill that's more than the units' own costs is still split" {
+  expect find(Costs { unit_count: 2, alone: [0, 10, 20, 40] }) == Split { shares: [15, 25] }
+}
+
+// The Talmud divides an estate among debts. Aumann and Maschler (1985) showed that its rule is the
+// nucleolus, if a group costs its debts or the whole estate, whichever is less.
+fn estate_costs(estate: Int, debts: [Int]) -> Costs {
+  costs_by(debts.size, group => min(estate, groups.members(group).sum(unit => debts[unit])))
+}
+
+test "the Talmud's three estates" {
+  debts = [100, 200, 300]
+  expect find(estate_costs(100, debts)) == Split { shares: [100, 100, 100], parts_per_cent: 3 }
+  expect find(estate_costs(200, debts)) == Split { shares: [50, 75, 75] }
+  expect find(estate_costs(300, debts)) == Split { shares: [50, 100, 150] }
+}
+
+// By that rule, everyone either gets the same, or loses the same, up to half of their debt.
+test "seven debts follow the Talmud's rule" (halves: [u8; 7], level: u8, is_large: Bool) {
+  shares = halves.map(half => {
+    limited = Int(min(half, level))
+    if is_large { 2 * Int(half) - limited } else { limited }
+  })
+
+  expect find(estate_costs(shares.sum(), halves.map(half => 2 * Int(half))))
+    == Split { shares: shares.map(share => i128(share)) }
+}
+
+// The spec's own measure: the least happy group's savings, then the next, and so on.
+fn happiness(costs: Costs, shares: [i128], parts_per_cent: i128) -> List<i128> {
+  var savings = List<i128>()
+  for group in 1..costs.alone.size - 1 {
+    var saved = parts_per_cent * costs.alone[group]
+    for unit, share in shares {
+      if group / 2.pow(unit) % 2 == 1 { saved -= share }
+    }
+
+    savings.push(saved)
+  }
+
+  savings.sorted()
+}
+
+test "every small change to the shares makes the groups less happy" (
+  sample: Sample,
+  changes: List<[i8; 7]>,
+) {
+  costs = sample.costs()
+  split = find(costs)
+  expect split.shares.sum() == split.parts_per_cent * costs.bill()
+
+  parts_per_cent = 1000 * split.parts_per_cent
+  best = split.shares.map(share => 1000 * share)
+  for change in changes {
+    var other = copy best
+    for unit in 1..costs.unit_count {
+      other[unit] += change[unit] % 4
+      other[0] -= change[unit] % 4
+    }
+
+    expect other == best
+      or happiness(costs, other, parts_per_cent) < happiness(costs, best, parts_per_cent)
+  }
+}
+
+test "units that affect every cost identically get equal shares" (sample: Sample) {
+  // The last unit takes the first one's place in every group that has just one of them.
+  drawn = sample.costs()
+  last = drawn.unit_count - 1
+  costs = costs_by(drawn.unit_count, group => {
+    is_swapped = groups.has(group, last) and not groups.has(group, 0)
+    drawn.alone[if is_swapped { group - groups.alone(last) + 1 } else { group }]
+  })
+
+  split = find(costs)
+  expect split.shares[0] == split.shares[last]
+}

@@ -35,6 +35,17 @@ pub fn Costs.savings(self, split: Split, group: Group) -> i128 {
   split.parts_per_cent * @alone[group] - split.paid_by(group)
 }
 
+// Returns true if the split adds up to the bill, and no group pays more than it would alone.
+pub fn Costs.satisfies_everyone(self, split: Split) -> Bool {
+  require split.shares.size == @unit_count
+
+  for group in 1..@everyone() {
+    if @savings(split, group) < 0 { return false }
+  }
+
+  @savings(split, @everyone()) == 0
+}
+
 // Returns the same split in lowest terms.
 pub fn Split.reduced(self) -> Split {
   var divisor = @parts_per_cent

@@ -4,10 +4,32 @@
 // as possible without hurting a *settled* one. The groups that stop it from doing better are then
 // settled. Every program settles at least one, and the split is the nucleolus once none is open.
 import ./costs { Costs, Split }
+import ./covers { Counted, Cover }
 import ./groups { Group }
 import ./simplex { Column, Optimum }
 
-pub fn find(costs: Costs) -> Split {
+pub data Solution {
+  split: Split,
+  obstacle: Cover?,  // if every split overcharges some group, the groups whose costs prove it
+}
+
+// Finds the nucleolus, and checks it against the solver's evidence.
+pub fn solve(costs: Costs) -> Solution {
+  (split, evidence) = search(costs)
+  if not covers.prove_nucleolus(evidence, costs, split) {
+    panic("the solver's split is the nucleolus")
+  }
+
+  if costs.satisfies_everyone(split) { return Solution { split, obstacle: none } }
+
+  // The first stage's cover holds back the least happy groups.
+  obstacle = evidence[0]
+  if not obstacle.proves_overcharge(costs) { panic("the least happy groups prove the overcharge") }
+  Solution { split, obstacle }
+}
+
+// Returns the nucleolus, and each stage's cover.
+fn search(costs: Costs) -> (Split, List<Cover>) {
   // Any split of the bill will do to start from.
   var split = Split { shares: List.filled(costs.unit_count, i128(0)) }
   split.shares[0] = costs.bill()
@@ -15,13 +37,15 @@ pub fn find(costs: Costs) -> Split {
   var open = List<Group>()
   for group in 1..costs.everyone() { open.push(group) }
 
+  var evidence = List<Cover>()
   while not open.is_empty() {
     optimum = solve_stage(costs, split, open)
     split = moved(split, optimum)
     open.retain(group => optimum.amounts[group] == 0)
+    evidence.push(cover_of(optimum))
   }
 
-  split
+  (split, evidence)
 }
 
 // Solves the dual of a stage's program, since that has at most 8 equations, where the program
@@ -65,4 +89,18 @@ fn moved(split: Split, optimum: Optimum) -> Split {
   }
 
   Split { shares, parts_per_cent: split.parts_per_cent * optimum.denominator }.reduced()
+}
+
+// Returns a stage's weights as a cover, with the smallest whole counts.
+fn cover_of(optimum: Optimum) -> Cover {
+  var divisor = 0
+  for amount in optimum.amounts { divisor = divisor.gcd(amount) }
+
+  var counted = List<Counted>()
+  for group in 1..optimum.amounts.size {
+    count = optimum.amounts[group] / divisor
+    if count > 0 { counted.push(Counted { group, count }) }
+  }
+
+  Cover { groups: counted, times: optimum.amounts[0] / divisor }
 }

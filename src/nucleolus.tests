@@ -1,5 +1,7 @@
 import ./samples { Sample, by_size, costs_by }
 
+fn find(costs: Costs) -> Split { solve(costs).split }
+
 test "one unit pays the whole bill" { expect find(by_size([500])) == Split { shares: [500] } }
 
 test "two units share their savings equally" {
@@ -93,4 +95,41 @@ test "units that affect every cost identically get equal shares" (sample: Sample
 
   split = find(costs)
   expect split.shares[0] == split.shares[last]
+}
+
+test "three cheap pairs are an obstacle, unless the bill is low enough" {
+  pairs = [0b011, 0b101, 0b110].map(group => Counted { group, count: 1 })
+  expect solve(by_size([100, 120, 181])).obstacle == Cover { groups: pairs, times: 2 }
+  expect solve(by_size([100, 120, 180])).obstacle is none
+}
+
+test "an obstacle may count a group twice" {
+  // The first unit is cheap with any one other, and so are the other three together.
+  costs = costs_by(4, group => {
+    match group {
+      0b0011 | 0b0101 | 0b1001 | 0b1110 => 50
+      else => 100
+    }
+  })
+
+  expect solve(costs).obstacle == Cover {
+    groups: [(0b0011, 1), (0b0101, 1), (0b1001, 1), (0b1110, 2)].map(((group, count)) => Counted {
+      group,
+      count,
+    }),
+    times: 3,
+  }
+}
+
+test "an obstacle shows just how much the least happy group is overcharged" (sample: Sample) {
+  costs = sample.costs()
+  solution = solve(costs)
+  split = solution.split
+  least = happiness(costs, split.shares, split.parts_per_cent).first() else 0
+  expect (solution.obstacle is none) == (least >= 0)
+
+  if solution.obstacle is some(cover) {
+    shortfall = cover.cost_shared(costs) - cover.cost_alone(costs)
+    expect shortfall * split.parts_per_cent == -least * cover.groups.sum(each => each.count)
+  }
 }

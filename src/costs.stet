@@ -35,15 +35,21 @@ pub fn Costs.savings(self, split: Split, group: Group) -> i128 {
   split.parts_per_cent * @alone[group] - split.paid_by(group)
 }
 
+// Returns the most that any group pays beyond its own cost, in the split's parts, or 0 if none
+// does.
+pub fn Costs.worst_overcharge(self, split: Split) -> i128 {
+  require split.shares.size == @unit_count
+
+  var worst: i128 = 0
+  for group in 1..@everyone() { worst = max(worst, -@savings(split, group)) }
+  worst
+}
+
 // Returns true if the split adds up to the bill, and no group pays more than it would alone.
 pub fn Costs.satisfies_everyone(self, split: Split) -> Bool {
   require split.shares.size == @unit_count
 
-  for group in 1..@everyone() {
-    if @savings(split, group) < 0 { return false }
-  }
-
-  @savings(split, @everyone()) == 0
+  @savings(split, @everyone()) == 0 and @worst_overcharge(split) == 0
 }
 
 // Returns the same split in lowest terms.

@@ -1,0 +1,72 @@
+// The lines that costs and proposals are written in, such as `Main + Stunts = 1,250.00`.
+import decimal
+import unicode
+
+// Something wrong in a file, worded for the person who wrote it.
+pub data Mistake { message: Text, line: Int? = none }
+
+pub data Entry { line: Int, names: List<Text>, cents: Int }
+
+pub fn Entry.mistake(self, message: Str) -> Mistake { Mistake { message, line: @line } }
+
+// Reads every line but the blank ones and the comments.
+pub fn read(text: Str) -> List<Entry> {
+  var entries = List<Entry>()
+  for index, written in text.lines() {
+    line = unicode.trim(written)
+
+    // A comment needs its space, so that a unit called #2 isn't silently left out.
+    if line.is_empty() or line == "#" or line.starts_with("# ") { continue }
+    entries.push(read_entry(line.replace("\t", " "), index + 1))
+  }
+
+  entries
+}
+
+fn read_entry(text: Str, line: Int) -> Entry {
+  // Names are printed, so they mustn't be able to control the terminal.
+  if text.chars.any(char => char.is_unsafe_to_print()) {
+    fail Mistake { line, message: "the line has a control character in it" }
+  }
+
+  (before, some(after)) = text.cut('=') else fail Mistake {
+    line,
+    message: "expected units and an amount, as in Main + Stunts = 1,250.00",
+  }
+
+  names = before.split('+').map(name => unicode.trim(name).words().list().join(" "))
+  if names.any(name => name.is_empty()) {
+    fail Mistake { line, message: "a unit's name is missing" }
+  }
+
+  amount = unicode.trim(after)
+  if not is_amount(amount) {
+    fail Mistake {
+      line,
+      message: "expected an amount such as 1250 or 1,250.00, but found \"{amount}\"",
+    }
+  }
+
+  cents = decimal.read(amount.replace(",", ""), 2) else fail Mistake {
+    line,
+    message: "{amount} is too large: amounts go up to {money(Int.max_value())}",
+  }
+
+  Entry { line, names, cents }
+}
+
+// Commas have to separate thousands, so that 12,50 or 0,125 is refused and isn't misread.
+fn is_amount(text: Str) -> Bool {
+  (whole, fraction) = text.trim_prefix("-").cut('.')
+  if fraction is some(cents) and not (is_digits(cents) and cents.size <= 2) { return false }
+
+  digits = whole.replace(",", "")
+  is_digits(digits) and (whole == digits or (whole == digits.with_commas() and whole[0] != '0'))
+}
+
+fn is_digits(text: Str) -> Bool {
+  not text.is_empty() and text.bytes.all(byte => byte.is_digit())
+}
+
+// Writes cents as an amount, in a form that `read` accepts.
+pub fn money(cents: i128) -> Text { decimal.text(cents, 2).with_commas() }

@@ -1,0 +1,40 @@
+fn cents_in(amount: Str) -> Int { read("Main = {amount}")[0].cents }
+
+test "comments, blank lines, spacing and Windows line endings are ignored" {
+  expect read("\u{feff}# costs\r\n\r\n  Second \t unit+#2\t=5\r\n#\n#2 = 0.07") == [
+    Entry { line: 3, names: ["Second unit", "#2"], cents: 500 },
+    Entry { line: 5, names: ["#2"], cents: 7 },
+  ]
+}
+
+expect cents_in("1,234,567.8") == 123_456_780
+expect cents_in("1234567") == 123_456_700
+expect cents_in("-1,000.05") == -100_005
+
+test "an amount reads back as it was written" (cents: Int) {
+  expect cents_in(money(cents)) == cents
+}
+
+test "an amount that could be misread is refused" {
+  amount =
+    each("", "-", "12,50", "0,125", "1.250", "1,2500", ",125", "1e3", "$5", "5.", "1 250", "5=5")
+  expect cents_in(amount) fails Mistake {
+    line: 1,
+    message: "expected an amount such as 1250 or 1,250.00, but found \"{amount}\"",
+  }
+}
+
+test "other mistakes are named, with their line" {
+  (text, message) = each(
+    ("Main 5", "expected units and an amount, as in Main + Stunts = 1,250.00"),
+    ("= 5", "a unit's name is missing"),
+    ("Main + = 5", "a unit's name is missing"),
+    ("Ma\u{1b}[31min = 5", "the line has a control character in it"),
+    (
+      "Main = 92233720368547758.08",
+      "92233720368547758.08 is too large: amounts go up to 92,233,720,368,547,758.07",
+    ),
+  )
+
+  expect read("A = 1\n{text}") fails Mistake { line: 2, message }
+}

@@ -23,6 +23,14 @@ pub fn members(group: Group) -> List<Unit> {
   units
 }
 
+// Lists every group as people would: the single units, then the pairs, and so on up to everyone.
+pub fn by_size(unit_count: UnitCount) -> List<Group> {
+  var all = List<Group>()
+  for group in 1..=everyone(unit_count) { all.push(group) }
+  all.sorted_by(group => (members(group).size, members(group)))
+}
+
+expect by_size(3) == [0b001, 0b010, 0b100, 0b011, 0b101, 0b110, 0b111]
 expect members(alone(6)) == [6]
 expect members(everyone(3)) == [0, 1, 2]
 expect members(0b101_0010) == [1, 4, 6]

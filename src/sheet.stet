@@ -1,0 +1,76 @@
+// The accountant's sheet: the units' names, and what every group of them would pay alone.
+import unicode
+import ./costs { Cost, Costs }
+import ./entries { Entry, Mistake }
+import ./groups { Group, Unit, UnitCount }
+
+pub data Sheet { names: List<Text>, costs: Costs } where names.size == costs.unit_count
+
+// Reads a sheet, which has to give one cost for each group. The units are those that have a line of
+// their own, in the order of those lines.
+pub fn read(text: Str) -> Sheet {
+  lines = entries.read(text)
+  names = unit_names(lines)
+  unit_count = UnitCount.of(names.size)
+    else fail Mistake { message: "no unit has a cost of its own, as in Main = 900.00" }
+
+  var alone = List<Cost>.filled(1 << unit_count, 0), line_of = Map<Group, Int>()
+  for entry in lines {
+    group = group_in(entry, names)
+    if line_of.get(group) is some(earlier) {
+      fail entry.mistake("{label(names, group)} already has a cost, on line {earlier}")
+    }
+
+    alone[group] = Cost.of(entry.cents) else fail entry.mistake("a cost can't be negative")
+    line_of[group] = entry.line
+  }
+
+  missing = groups.by_size(unit_count).filter(group => not line_of.has(group))
+  if not missing.is_empty() {
+    blanks = missing.map(group => "{label(names, group)} =").join("\n")
+    fail Mistake {
+      message: "missing the cost of {missing.size.with_noun("group", "groups")}:\n{blanks}",
+    }
+  }
+
+  Sheet { names, costs: Costs { unit_count, alone } }
+}
+
+pub fn Sheet.label(self, group: Group) -> Text { label(@names, group) }
+
+fn label(names: [Text], group: Group) -> Text {
+  groups.members(group).map(unit => names[unit]).join(" + ")
+}
+
+fn unit_names(lines: [Entry]) -> List<Text> {
+  var names = List<Text>()
+  for entry in lines {
+    [name] = entry.names else continue
+    if find_unit(names, name) is not none { continue }
+    if names.size == groups.max_units {
+      fail entry.mistake("{name} is one unit too many: up to {groups.max_units} can share a bill")
+    }
+
+    names.push(name)
+  }
+
+  names
+}
+
+fn find_unit(names: [Text], name: Str) -> Unit? {
+  key = unicode.name_key(name)
+  try names.find_where(each => unicode.name_key(each) == key)
+}
+
+fn group_in(entry: Entry, names: [Text]) -> Group {
+  var group: Group = 0
+  for name in entry.names {
+    unit = find_unit(names, name) else fail entry.mistake(
+      "{name} isn't one of the units with a cost of its own: {names.join(", ")}"
+    )
+    if groups.has(group, unit) { fail entry.mistake("{name} is named twice") }
+    group |= groups.alone(unit)
+  }
+
+  group
+}

@@ -1,0 +1,56 @@
+import random
+import ./samples { Sample }
+
+test "a unit's name is matched whatever its case, and is kept as its own line has it" {
+  expect read("zoë + MAIN = 1.01\nMain = 0.60\nZoë = 0.50")
+    == Sheet { names: ["Main", "Zoë"], costs: Costs { unit_count: 2, alone: [0, 60, 50, 101] } }
+}
+
+test "every cost is read, in whatever order the combinations and their names come" (
+  sample: Sample,
+) {
+  costs = sample.costs()
+  names = List.filled_by(costs.unit_count, unit => "Unit {unit}")
+  var rng = random.new(sample.seed)
+  var lines = groups.by_size(costs.unit_count).map(group => {
+    var named = groups.members(group).map(unit => names[unit])
+    rng.shuffle(edit named)
+    "{named.join("+")} = {entries.money(costs.alone[group])}"
+  })
+
+  rng.shuffle(edit lines[costs.unit_count..])
+  expect read(lines.join("\n")) == Sheet { names, costs }
+}
+
+test "every missing cost is listed" {
+  expect read("A = 1\nB = 1\nC = 1\nA + C = 2") fails Mistake {
+    line: none,
+    message: "missing the cost of 3 groups:\nA + B =\nB + C =\nA + B + C =",
+  }
+}
+
+test "a sheet needs a unit" {
+  expect read(each("", "A + B = 1")) fails Mistake {
+    line: none,
+    message: "no unit has a cost of its own, as in Main = 900.00",
+  }
+}
+
+test "a wrong line is refused" {
+  (text, message) = each(
+    ("b + a = 3", "A + B already has a cost, on line 3"),
+    ("a = 1", "A already has a cost, on line 1"),
+    ("A + a = 1", "a is named twice"),
+    ("A + Z = 1", "Z isn't one of the units with a cost of its own: A, B"),
+    ("C = -0.01", "a cost can't be negative"),
+  )
+
+  expect read("A = 1\nB = 2\nA + B = 3\n{text}") fails Mistake { line: 4, message }
+}
+
+test "an eighth unit is refused" {
+  expect read("A=1\nB=1\nC=1\nD=1\nE=1\nF=1\nG=1\nH=1") fails Mistake {
+    line: 8,
+    message: "H is one unit too many: up to 7 can share a bill",
+  }
+}

@@ -1,0 +1,79 @@
+// What the command prints. The verdict comes first, since the table of groups can have 126 rows.
+import unicode
+import ./costs { Split }
+import ./entries { money }
+import ./groups { Group }
+import ./nucleolus
+import ./rounding
+import ./sheet { Sheet }
+
+// `is_satisfying` is true if the split in the text adds up to the bill and overcharges no group.
+pub data Report { text: Text, is_satisfying: Bool }
+
+pub fn on_nucleolus(sheet: Sheet) -> Report {
+  solution = nucleolus.solve(sheet.costs)
+  cents = rounding.to_cents(sheet.costs, solution.split)
+  is_satisfying = sheet.costs.satisfies_everyone(cents)
+  verdict = if solution.obstacle is not none {
+    "No split can satisfy every group.\n"
+  } else if is_satisfying {
+    "With these shares, no group pays more than it would alone.\n"
+  } else {
+    rounding_warning(sheet.costs.worst_overcharge(cents))
+  }
+
+  Report {
+    text: paragraphs([
+      verdict,
+      shares_table(sheet, cents, solution.split),
+      savings_table(sheet, cents),
+    ]),
+    is_satisfying,
+  }
+}
+
+fn rounding_warning(worst_overcharge: i128) -> Text {
+  "The exact shares satisfy every group, but every way of rounding them to cents overcharges one.\n"
+    + "With these shares, no group is overcharged by more than {money(worst_overcharge)}.\n"
+}
+
+fn shares_table(sheet: Sheet, cents: Split, exact: Split) -> Text {
+  var rows: List<List<Text>> = [["Unit", "Share", "Before rounding"]]
+  for unit, name in sheet.names {
+    (whole, fraction) = exact_amount(exact.shares[unit], exact.parts_per_cent)
+    rows.push([name, money(cents.shares[unit]), whole, fraction])
+  }
+
+  rows.push(["Whole bill", money(sheet.costs.bill())])
+  unicode.format_table(rows, [:left, :right, :right])
+}
+
+// Returns an amount's whole cents, and the fraction of a cent that's left over, if there's one.
+fn exact_amount(parts: i128, parts_per_cent: i128) -> (Text, Text) {
+  rest = Split { shares: [parts % parts_per_cent], parts_per_cent }.reduced()
+  sign = if parts < 0 { "-" } else { "+" }
+  fraction = "{sign} {rest.shares[0].abs()}/{rest.parts_per_cent} cent"
+  (money(parts / parts_per_cent), if rest.shares[0] == 0 { "" } else { fraction })
+}
+
+// Lists the groups that could walk away from the bill, with the least happy first.
+fn savings_table(sheet: Sheet, cents: Split) -> Text {
+  listed = groups.by_size(sheet.costs.unit_count).filter(group => group != sheet.costs.everyone())
+  if listed.is_empty() { return "" }
+
+  var rows: List<List<Text>> = [["Group", "Alone", "Pays", "Saves"]]
+  for group in listed.sorted_by(group => sheet.costs.savings(cents, group)) {
+    savings = sheet.costs.savings(cents, group)
+    rows.push([
+      sheet.label(group),
+      money(sheet.costs.alone[group]),
+      money(cents.paid_by(group)),
+      money(savings),
+      if savings < 0 { "overcharged" } else { "" },
+    ])
+  }
+
+  unicode.format_table(rows, [:left, :right, :right, :right])
+}
+
+fn paragraphs(texts: [Text]) -> Text { texts.filter(text => not text.is_empty()).join("\n") }

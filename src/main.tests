@@ -66,11 +66,58 @@ test "a unit that's paid has a negative share" with scenarios {
   })
 }
 
-test "it says so if no split satisfies every group" with scenarios {
+fn quarry_proof() -> Text {
+  """
+    No split can satisfy every group. These groups' costs prove it:
+
+    Group                Alone  Counted      Total
+    Main + Second    10,800.00        1  10,800.00
+    Main + Stunts    10,400.00        1  10,400.00
+    Second + Stunts   8,200.00        1   8,200.00
+    In all                               29,400.00
+
+    Every unit is counted twice, so under any split these groups pay 2 x 15,000.00 = 30,000.00.
+    That's 600.00 more than they'd pay alone, so at least one is overcharged.
+
+    """
+}
+
+test "if no split satisfies every group, it shows the groups that prove it" with scenarios {
+  shares = """
+
+    Before rounding, these shares make the worst overcharge as small as it can be.
+
+    Unit            Share  Before rounding
+    Main         6,600.00         6,600.00
+    Second       4,400.00         4,400.00
+    Stunts       4,000.00         4,000.00
+    Whole bill  15,000.00
+
+    Group                Alone       Pays     Saves
+    Main + Second    10,800.00  11,000.00   -200.00  overcharged
+    Main + Stunts    10,400.00  10,600.00   -200.00  overcharged
+    Second + Stunts   8,200.00   8,400.00   -200.00  overcharged
+    Stunts            5,000.00   4,000.00  1,000.00
+    Second            6,000.00   4,400.00  1,600.00
+    Main              9,000.00   6,600.00  2,400.00
+
+    """
   with_tool(() => {
-    ran = run_command("quarry")
-    expect ran.exit_code == 1 and ran.stdout.starts_with("No split can satisfy every group.")
+    expect run_command("quarry") == CommandResult { exit_code: 1, stdout: quarry_proof() + shares }
   })
+}
+
+test "the proof can count a group more than once" with scenarios {
+  costs = "A=9\nB=9\nC=9\nD=9\nA+B=5\nA+C=5\nA+D=5\nB+C=9\nB+D=9\nC+D=9\n"
+    + "A+B+C=9\nA+B+D=9\nA+C+D=9\nB+C+D=5\nA+B+C+D=9"
+  shown = """
+    B + C + D   5.00        2  10.00
+    In all                     25.00
+
+    Every unit is counted 3 times, so under any split these groups pay 3 x 9.00 = 27.00.
+    That's 2.00 more than they'd pay alone, so at least one is overcharged.
+    """
+  with_tool(() => { expect run_on(costs).stdout.contains(shown) })
 }
 
 test "it says so if only fractions of a cent satisfy every group" with scenarios {

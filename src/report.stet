@@ -1,6 +1,7 @@
 // What the command prints. The verdict comes first, since the table of groups can have 126 rows.
 import unicode
 import ./costs { Split }
+import ./covers { Cover }
 import ./entries { money }
 import ./groups { Group }
 import ./nucleolus
@@ -14,8 +15,11 @@ pub fn on_nucleolus(sheet: Sheet) -> Report {
   solution = nucleolus.solve(sheet.costs)
   cents = rounding.to_cents(sheet.costs, solution.split)
   is_satisfying = sheet.costs.satisfies_everyone(cents)
-  verdict = if solution.obstacle is not none {
-    "No split can satisfy every group.\n"
+  verdict = if solution.obstacle is some(cover) {
+    paragraphs([
+      impossibility(sheet, cover),
+      "Before rounding, these shares make the worst overcharge as small as it can be.\n",
+    ])
   } else if is_satisfying {
     "With these shares, no group pays more than it would alone.\n"
   } else {
@@ -30,6 +34,37 @@ pub fn on_nucleolus(sheet: Sheet) -> Report {
     ]),
     is_satisfying,
   }
+}
+
+// Sets out the proof that no split satisfies every group, so that a reader can check it by hand.
+fn impossibility(sheet: Sheet, cover: Cover) -> Text {
+  alone = cover.cost_alone(sheet.costs)
+  shared = cover.cost_shared(sheet.costs)
+  var rows: List<List<Text>> = [["Group", "Alone", "Counted", "Total"]]
+  for each in cover.groups {
+    cost = sheet.costs.alone[each.group]
+    rows.push([
+      sheet.label(each.group),
+      money(cost),
+      "{each.count}",
+      money(i128(each.count) * cost),
+    ])
+  }
+
+  rows.push(["In all", "", "", money(alone)])
+  how_often = match cover.times {
+    1 => "once"
+    2 => "twice"
+    else => "{cover.times} times"
+  }
+
+  paragraphs([
+    "No split can satisfy every group. These groups' costs prove it:\n",
+    unicode.format_table(rows, [:left, :right, :right, :right]),
+    "Every unit is counted {how_often}, so under any split these groups pay "
+      + "{cover.times} x {money(sheet.costs.bill())} = {money(shared)}.\n"
+      + "That's {money(shared - alone)} more than they'd pay alone, so at least one is overcharged.\n",
+  ])
 }
 
 fn rounding_warning(worst_overcharge: i128) -> Text {

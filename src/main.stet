@@ -1,4 +1,4 @@
-// split-bill COSTS
+// split-bill COSTS [--test PROPOSAL]
 //
 // Reads the files and prints the report. No other module uses a port.
 import cli
@@ -10,10 +10,11 @@ import ./sheet
 // Splits a shared bill so that no group of units would do better alone, or proves that it can't be
 // done. Exits with 0 if the split satisfies every group, 1 if it doesn't, and 2 for wrong input.
 data Options {
-  costs: cli.File,  // a line for each group of up to 7 units, such as: Main + Stunts = 1,250.00
+  costs: cli.File,      // a line for each group of up to 7 units, such as: Main + Stunts = 1,250.00
+  proposal: cli.File?,  // test this split, which has a line for each unit, such as: Main = 700.00
 }
 
-Options is cli.Cli { costs as "COSTS" }
+Options is cli.Cli { costs as "COSTS", proposal as "--test PROPOSAL" }
 
 type BadInput { message: Text }
 
@@ -26,7 +27,9 @@ fn load<T: Owned>(file: cli.File, parse: fn(Str) -> T fails Mistake) -> T {
 }
 
 fn run(options: Options) -> Report {
-  report.on_nucleolus(load(options.costs, text => sheet.read(text)))
+  entered = load(options.costs, text => sheet.read(text))
+  file = options.proposal else return report.on_nucleolus(entered)
+  report.on_proposal(entered, load(file, text => entered.read_proposal(text)))
 }
 
 fn main() -> u8 {

@@ -135,11 +135,75 @@ test "it says so if only fractions of a cent satisfy every group" with scenarios
   })
 }
 
+fn propose(costs_file: Str, main_unit: Str, second: Str, stunts: Str) -> CommandResult {
+  write_file("proposal", "Main = {main_unit}\nSecond = {second}\nStunts = {stunts}")
+  run_command("{costs_file} --test proposal")
+}
+
+test "a proposal that overcharges a group fails" with scenarios {
+  expected = """
+    The proposal fails:
+    - Main + Second would pay 500.00 less alone.
+
+    Unit     Proposed  Nucleolus  Difference
+    Main     7,500.00   6,833.34      666.66
+    Second   5,000.00   4,333.33      666.67
+    Stunts   2,500.00   3,833.33   -1,333.33
+    In all  15,000.00  15,000.00        0.00
+
+    Group                Alone       Pays     Saves
+    Main + Second    12,000.00  12,500.00   -500.00  overcharged
+    Second            6,000.00   5,000.00  1,000.00
+    Main              9,000.00   7,500.00  1,500.00
+    Main + Stunts    11,500.00  10,000.00  1,500.00
+    Second + Stunts   9,000.00   7,500.00  1,500.00
+    Stunts            5,000.00   2,500.00  2,500.00
+
+    """
+  with_tool(() => {
+    expect propose("harbor", "7500", "5000", "2500")
+      == CommandResult { exit_code: 1, stdout: expected }
+  })
+}
+
+test "a proposal passes or fails by a cent" with scenarios {
+  (second, stunts, exit_code, verdict) = each(
+    (
+      "5000",
+      "3000",
+      0,
+      "passes: it adds up to the bill, and no group pays more than it would alone.",
+    ),
+    ("5000.01", "2999.99", 1, "fails:\n- Main + Second would pay 0.01 less alone."),
+    ("5000", "2999.99", 1, "fails:\n- The shares add up to 0.01 less than the bill."),
+    ("5000", "3000.01", 1, "fails:\n- The shares add up to 0.01 more than the bill."),
+  )
+
+  with_tool(() => {
+    ran = propose("harbor", "7000", second, stunts)
+    expect ran.exit_code == exit_code and ran.stdout.starts_with("The proposal {verdict}\n\n")
+  })
+}
+
+test "a producer is shown why no proposal can pass" with scenarios {
+  verdict = """
+    The proposal fails:
+    - Second + Stunts would pay 1,800.01 less alone.
+    - 1 other group is overcharged too.
+    """
+  with_tool(() => {
+    ran = propose("quarry", "4999.99", "5000", "5000.01")
+    expect ran.exit_code == 1 and ran.stdout.starts_with("{verdict}\n\n{quarry_proof()}")
+  })
+}
+
 test "wrong input is refused, with its file and line" with scenarios {
   with_tool(() => {
     expect run_command("nowhere") == refusal("nowhere: no such file or folder")
     expect run_on("A = 1\nA = 2") == refusal("costs:2: A already has a cost, on line 1")
     expect run_on("A = 1\nB = 2") == refusal("costs: missing the cost of 1 group:\nA + B =")
+    expect propose("harbor", "1", "", "3")
+      == refusal("proposal:2: expected an amount such as 1250 or 1,250.00, but found \"\"")
     expect run_command("").exit_code == 2
   })
 }

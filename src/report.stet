@@ -36,6 +36,52 @@ pub fn on_nucleolus(sheet: Sheet) -> Report {
   }
 }
 
+// Tests a proposal, which is in whole cents, and sets it beside the nucleolus.
+pub fn on_proposal(sheet: Sheet, proposal: Split) -> Report {
+  require proposal.shares.size == sheet.costs.unit_count, proposal.parts_per_cent == 1
+
+  solution = nucleolus.solve(sheet.costs)
+  is_satisfying = sheet.costs.satisfies_everyone(proposal)
+  verdict = if is_satisfying {
+    "The proposal passes: it adds up to the bill, and no group pays more than it would alone.\n"
+  } else {
+    "The proposal fails:\n" + faults(sheet, proposal)
+  }
+
+  Report {
+    text: paragraphs([
+      verdict,
+      if solution.obstacle is some(cover) { impossibility(sheet, cover) } else { "" },
+      comparison_table(sheet, proposal, rounding.to_cents(sheet.costs, solution.split)),
+      savings_table(sheet, proposal),
+    ]),
+    is_satisfying,
+  }
+}
+
+fn faults(sheet: Sheet, proposal: Split) -> Text {
+  var text = ""
+  unpaid = sheet.costs.savings(proposal, sheet.costs.everyone())
+  if unpaid != 0 {
+    comparison = if unpaid > 0 { "less" } else { "more" }
+    text.add("- The shares add up to {money(unpaid.abs())} {comparison} than the bill.\n")
+  }
+
+  overcharged =
+    least_happy_first(sheet, proposal).filter(group => sheet.costs.savings(proposal, group) < 0)
+  if overcharged.first() is some(worst) {
+    overcharge = -sheet.costs.savings(proposal, worst)
+    text.add("- {sheet.label(worst)} would pay {money(overcharge)} less alone.\n")
+  }
+
+  if overcharged.size > 1 {
+    others = (overcharged.size - 1).with_noun("other group is", "other groups are")
+    text.add("- {others} overcharged too.\n")
+  }
+
+  text
+}
+
 // Sets out the proof that no split satisfies every group, so that a reader can check it by hand.
 fn impossibility(sheet: Sheet, cover: Cover) -> Text {
   alone = cover.cost_alone(sheet.costs)
@@ -83,6 +129,21 @@ fn shares_table(sheet: Sheet, cents: Split, exact: Split) -> Text {
   unicode.format_table(rows, [:left, :right, :right])
 }
 
+fn comparison_table(sheet: Sheet, proposal: Split, best: Split) -> Text {
+  var rows: List<List<Text>> = [["Unit", "Proposed", "Nucleolus", "Difference"]]
+  for unit, name in sheet.names {
+    rows.push(comparison_row(name, proposal.shares[unit], best.shares[unit]))
+  }
+
+  everyone = sheet.costs.everyone()
+  rows.push(comparison_row("In all", proposal.paid_by(everyone), best.paid_by(everyone)))
+  unicode.format_table(rows, [:left, :right, :right, :right])
+}
+
+fn comparison_row(name: Str, proposed: i128, best: i128) -> List<Text> {
+  [name, money(proposed), money(best), money(proposed - best)]
+}
+
 // Returns an amount's whole cents, and the fraction of a cent that's left over, if there's one.
 fn exact_amount(parts: i128, parts_per_cent: i128) -> (Text, Text) {
   rest = Split { shares: [parts % parts_per_cent], parts_per_cent }.reduced()
@@ -91,13 +152,19 @@ fn exact_amount(parts: i128, parts_per_cent: i128) -> (Text, Text) {
   (money(parts / parts_per_cent), if rest.shares[0] == 0 { "" } else { fraction })
 }
 
-// Lists the groups that could walk away from the bill, with the least happy first.
+// Lists the groups that could walk away from the bill.
+fn least_happy_first(sheet: Sheet, cents: Split) -> List<Group> {
+  groups.by_size(sheet.costs.unit_count)
+    .filter(group => group != sheet.costs.everyone())
+    .sorted_by(group => sheet.costs.savings(cents, group))
+}
+
 fn savings_table(sheet: Sheet, cents: Split) -> Text {
-  listed = groups.by_size(sheet.costs.unit_count).filter(group => group != sheet.costs.everyone())
+  listed = least_happy_first(sheet, cents)
   if listed.is_empty() { return "" }
 
   var rows: List<List<Text>> = [["Group", "Alone", "Pays", "Saves"]]
-  for group in listed.sorted_by(group => sheet.costs.savings(cents, group)) {
+  for group in listed {
     savings = sheet.costs.savings(cents, group)
     rows.push([
       sheet.label(group),

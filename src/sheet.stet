@@ -1,6 +1,6 @@
 // The accountant's sheet: the units' names, and what every group of them would pay alone.
 import unicode
-import ./costs { Cost, Costs }
+import ./costs { Cost, Costs, Split }
 import ./entries { Entry, Mistake }
 import ./groups { Group, Unit, UnitCount }
 
@@ -36,6 +36,27 @@ pub fn read(text: Str) -> Sheet {
   Sheet { names, costs: Costs { unit_count, alone } }
 }
 
+// Reads a proposed split, which has to give one share for each unit. They needn't add up.
+pub fn Sheet.read_proposal(self, text: Str) -> Split {
+  var shares = List.filled(@names.size, i128(0)), line_of = Map<Unit, Int>()
+  for entry in entries.read(text) {
+    [name] = entry.names else fail entry.mistake("a proposal has one unit on each line")
+    unit = unit_called(name, entry, @names)
+    if line_of.get(unit) is some(earlier) {
+      fail entry.mistake("{@names[unit]} already has a share, on line {earlier}")
+    }
+
+    shares[unit] = entry.cents
+    line_of[unit] = entry.line
+  }
+
+  for unit, name in @names {
+    if not line_of.has(unit) { fail Mistake { message: "missing a share for {name}" } }
+  }
+
+  Split { shares }
+}
+
 pub fn Sheet.label(self, group: Group) -> Text { label(@names, group) }
 
 fn label(names: [Text], group: Group) -> Text {
@@ -62,12 +83,16 @@ fn find_unit(names: [Text], name: Str) -> Unit? {
   try names.find_where(each => unicode.name_key(each) == key)
 }
 
+fn unit_called(name: Str, entry: Entry, names: [Text]) -> Unit {
+  find_unit(names, name) else fail entry.mistake(
+    "{name} isn't one of the units with a cost of its own: {names.join(", ")}"
+  )
+}
+
 fn group_in(entry: Entry, names: [Text]) -> Group {
   var group: Group = 0
   for name in entry.names {
-    unit = find_unit(names, name) else fail entry.mistake(
-      "{name} isn't one of the units with a cost of its own: {names.join(", ")}"
-    )
+    unit = unit_called(name, entry, names)
     if groups.has(group, unit) { fail entry.mistake("{name} is named twice") }
     group |= groups.alone(unit)
   }

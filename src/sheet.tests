@@ -54,3 +54,20 @@ test "an eighth unit is refused" {
     message: "H is one unit too many: up to 7 can share a bill",
   }
 }
+
+fn two_units() -> Sheet { read("A = 1\nB = 2\nA + B = 3") }
+
+test "a proposal's shares can come in any order, and can be negative" {
+  expect two_units().read_proposal("b = 4\nA = -0.50") == Split { shares: [-50, 400] }
+}
+
+test "a proposal needs just one share for each unit" {
+  (text, line, message) = each(
+    ("A = 1", none, "missing a share for B"),
+    ("A = 1\na = 2", some(2), "A already has a share, on line 1"),
+    ("A + B = 3", some(1), "a proposal has one unit on each line"),
+    ("Z = 1", some(1), "Z isn't one of the units with a cost of its own: A, B"),
+  )
+
+  expect two_units().read_proposal(text) fails Mistake { line, message }
+}

@@ -43,10 +43,18 @@ shares=$(sed -n '4,11p' out | sed 's/Whole bill/Bill/' | awk '{ printf "%s ", $2
   || { echo "wrong shares: $shares"; exit 1; }
 [ "$(wc -l < out)" -eq 139 ]
 
+# Those shares pass as a proposal. Equal shares leave the smallest unit no savings, but pass too.
+sed -n '4,10p' out | awk '{ print $1, "=", $2 }' > proposal
+expect_exit 0 "$PROGRAM" generators --test proposal
+printf 'U%s = 6400\n' 0 1 2 3 4 5 6 > proposal
+expect_exit 0 "$PROGRAM" generators --test proposal
+
 # Costs near the largest amount, where every group is as happy as the others of its size.
 seven_units '92233720368547751 + size' > largest
 expect_exit 0 "$PROGRAM" largest
 expect_text out '13,176,245,766,935,394.00'
+expect_exit 1 "$PROGRAM" largest --test proposal
+expect_text out 'less than the bill'
 
 expect_exit 2 "$PROGRAM" missing
 expect_text err 'no such file or folder'

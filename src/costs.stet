@@ -1,5 +1,6 @@
 // What each group would pay alone, and what it saves by a split of the whole bill.
 import ./groups { Group, UnitCount }
+import ./terms { adds_up, overcharges_nobody, paid, saved, whole }
 
 // An amount in cents.
 pub type Cost = Int where it >= 0
@@ -18,6 +19,7 @@ pub data Split { shares: List<i128>, parts_per_cent: i128 = 1 } where parts_per_
 // Returns what a group's members pay in all, in the split's parts.
 pub fn Split.paid_by(self, group: Group) -> i128 {
   require @shares.size <= groups.max_units
+  claim result == paid(@shares, group)
 
   var total: i128 = 0
   for unit, share in @shares {
@@ -31,6 +33,7 @@ pub fn Split.paid_by(self, group: Group) -> i128 {
 // the group is, and it's negative if the group is overcharged.
 pub fn Costs.savings(self, split: Split, group: Group) -> i128 {
   require split.shares.size == @unit_count, group <= @everyone()
+  claim result == saved(self, split, group)
 
   split.parts_per_cent * @alone[group] - split.paid_by(group)
 }
@@ -39,6 +42,8 @@ pub fn Costs.savings(self, split: Split, group: Group) -> i128 {
 // does.
 pub fn Costs.worst_overcharge(self, split: Split) -> i128 {
   require split.shares.size == @unit_count
+  claim result >= 0, every group in 1..whole(self) { -saved(self, split, group) <= result }
+  claim result == 0 or any group in 1..whole(self) { -saved(self, split, group) == result }
 
   var worst: i128 = 0
   for group in 1..@everyone() { worst = max(worst, -@savings(split, group)) }
@@ -48,6 +53,7 @@ pub fn Costs.worst_overcharge(self, split: Split) -> i128 {
 // Returns true if the split adds up to the bill, and no group pays more than it would alone.
 pub fn Costs.satisfies_everyone(self, split: Split) -> Bool {
   require split.shares.size == @unit_count
+  claim result == (adds_up(self, split) and overcharges_nobody(self, split))
 
   @savings(split, @everyone()) == 0 and @worst_overcharge(split) == 0
 }

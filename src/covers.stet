@@ -4,8 +4,14 @@
 // A *cover* is a list of groups, some counted more than once, that has every unit in it equally
 // often. Its groups pay that many whole bills between them, however the bill is split. So a change
 // that helps one of them has to hurt another.
+part lemmas/covers
+
 import ./costs { Costs, Split }
 import ./groups { Group }
+import ./terms {
+  AnySplit, Change, cost_of, every_split_overcharges, helps, hurts_one_no_happier, is_held_back,
+  is_in, is_nucleolus, overcharges_one_of, paid, saved, splits_bill, whole,
+}
 
 pub data Counted { group: Group, count: Int }
 
@@ -13,6 +19,8 @@ pub data Counted { group: Group, count: Int }
 pub data Cover { groups: List<Counted>, times: Int }
 
 fn Cover.is_valid(self, costs: Costs) -> Bool {
+  claim result == is_cover(costs, self)
+
   for unit in 0..costs.unit_count {
     if @groups.sum(each => if groups.has(each.group, unit) { each.count } else { 0 }) != @times {
       return false
@@ -24,14 +32,23 @@ fn Cover.is_valid(self, costs: Costs) -> Bool {
 
 // Returns true if the group is in this cover, and no other group in it is happier.
 fn Cover.holds_back(self, costs: Costs, split: Split, group: Group) -> Bool {
-  @groups.any(each => each.group == group)
-    and @is_valid(costs)
-    and @groups.all(each => costs.savings(split, each.group) <= costs.savings(split, group))
+  claim if result { is_held_back(costs, split, group) }
+
+  if not @groups.any(each => each.group == group) or not @is_valid(costs) { return false }
+  savings = costs.savings(split, group)
+  for each in @groups {
+    if costs.savings(split, each.group) > savings { return false }
+  }
+
+  proof cover_holds_back(costs, self, split, group)
+  true
 }
 
 // Returns true if the split adds up to the bill, and each group is held back by one of the covers.
 // This is Kohlberg's test for the nucleolus.
 pub fn prove_nucleolus(covers: [Cover], costs: Costs, split: Split) -> Bool {
+  claim if result { is_nucleolus(costs, split) }
+
   if split.shares.size != costs.unit_count { return false }
   for group in 1..costs.everyone() {
     if not covers.any(cover => cover.holds_back(costs, split, group)) { return false }
@@ -42,6 +59,8 @@ pub fn prove_nucleolus(covers: [Cover], costs: Costs, split: Split) -> Bool {
 
 // Returns what the cover's groups would pay alone, in cents.
 pub fn Cover.cost_alone(self, costs: Costs) -> i128 {
+  claim result == cost_in_all(@groups, costs)
+
   var total: i128 = 0
   for each in @groups { total += i128(each.count) * costs.alone[each.group] }
   total
@@ -52,5 +71,9 @@ pub fn Cover.cost_shared(self, costs: Costs) -> i128 { i128(@times) * costs.bill
 
 // Returns true if this cover shows that every split overcharges one of its groups.
 pub fn Cover.proves_overcharge(self, costs: Costs) -> Bool {
-  @is_valid(costs) and @cost_alone(costs) < @cost_shared(costs)
+  claim if result { every_split_overcharges(costs, @groups) }
+
+  if not @is_valid(costs) or @cost_alone(costs) >= @cost_shared(costs) { return false }
+  proof cheap_cover_rules_out_every_split(costs, self)
+  true
 }

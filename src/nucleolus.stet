@@ -7,6 +7,7 @@ import ./costs { Costs, Split }
 import ./covers { Counted, Cover }
 import ./groups { Group }
 import ./simplex { Column, Optimum }
+import ./terms { every_split_overcharges, is_nucleolus, overcharges_nobody }
 
 pub data Solution {
   split: Split,
@@ -15,6 +16,10 @@ pub data Solution {
 
 // Finds the nucleolus, and checks it against the solver's evidence.
 pub fn solve(costs: Costs) -> Solution {
+  claim is_nucleolus(costs, result.split)
+  claim (result.obstacle is none) == overcharges_nobody(costs, result.split)
+  claim if result.obstacle is some(cover) { every_split_overcharges(costs, cover.groups) }
+
   (split, evidence) = search(costs)
   if not covers.prove_nucleolus(evidence, costs, split) {
     panic("the solver's split is the nucleolus")

@@ -1,6 +1,7 @@
 // The terms that the claims are stated in. They follow SPEC.md, and call none of the program's
 // code.
 import ./costs { Costs, Split }
+import ./covers { Counted }
 
 pub spec fn is_in(group: Int, unit: Int) -> Bool { unit >= 0 and (group >> unit) & 1 == 1 }
 
@@ -25,4 +26,54 @@ pub spec fn adds_up(costs: Costs, split: Split) -> Bool {
 
 pub spec fn overcharges_nobody(costs: Costs, split: Split) -> Bool {
   every group in 1..whole(costs) { saved(costs, split, group) >= 0 }
+}
+
+// A change to each unit's share. Only its direction matters, so whole numbers cover every fraction.
+pub spec data Change { amounts: List<Int> }
+
+// No other split helps a group without hurting one that's no happier. Only the split that makes the
+// least happy group as happy as possible, and then the next, is like that.
+pub spec fn is_nucleolus(costs: Costs, split: Split) -> Bool {
+  adds_up(costs, split) and every helped in 1..whole(costs) { is_held_back(costs, split, helped) }
+}
+
+pub spec fn is_held_back(costs: Costs, split: Split, helped: Int) -> Bool {
+  every change: Change {
+    if helps(costs, change, helped) { hurts_one_no_happier(costs, split, change, helped) }
+  }
+}
+
+// The change keeps the total, and lowers what the group pays.
+pub spec fn helps(costs: Costs, change: Change, group: Int) -> Bool {
+  change.amounts.size == costs.unit_count
+    and change.amounts.sum() == 0
+    and paid(change.amounts, group) < 0
+}
+
+pub spec fn hurts_one_no_happier(costs: Costs, split: Split, change: Change, helped: Int) -> Bool {
+  any hurt in 1..whole(costs) {
+    paid(change.amounts, hurt) > 0 and saved(costs, split, hurt) <= saved(costs, split, helped)
+  }
+}
+
+// Like a Split, but with numbers of any size.
+pub spec data AnySplit { shares: List<Int>, parts_per_cent: Int }
+
+pub spec fn splits_bill(costs: Costs, split: AnySplit) -> Bool {
+  split.parts_per_cent > 0
+    and split.shares.size == costs.unit_count
+    and split.shares.sum() == split.parts_per_cent * cost_of(costs, whole(costs))
+}
+
+pub spec fn overcharges_one_of(costs: Costs, split: AnySplit, listed: [Counted]) -> Bool {
+  any each in listed {
+    1 <= each.group < whole(costs)
+      and paid(split.shares, each.group) > split.parts_per_cent * cost_of(costs, each.group)
+  }
+}
+
+pub spec fn every_split_overcharges(costs: Costs, listed: [Counted]) -> Bool {
+  every split: AnySplit {
+    if splits_bill(costs, split) { overcharges_one_of(costs, split, listed) }
+  }
 }

@@ -3,11 +3,16 @@
 // Each program moves money between the units, to make the least happy of the *open* groups as happy
 // as possible without hurting a *settled* one. The groups that stop it from doing better are then
 // settled. Every program settles at least one, and the split is the nucleolus once none is open.
+part lemmas/nucleolus
+
 import ./costs { Costs, Split }
 import ./covers { Counted, Cover }
-import ./groups { Group }
+import ./groups { Group, Unit }
 import ./simplex { Column, Optimum }
-import ./terms { every_split_overcharges, is_nucleolus, overcharges_nobody }
+import ./terms {
+  Change, are_alike, cost_of, every_split_overcharges, helps, hurts_one_no_happier, is_held_back,
+  is_in, is_nucleolus, overcharges_nobody, paid, saved, swapped, treats_alike_units_equally, whole,
+}
 
 pub data Solution {
   split: Split,
@@ -17,6 +22,7 @@ pub data Solution {
 // Finds the nucleolus, and checks it against the solver's evidence.
 pub fn solve(costs: Costs) -> Solution {
   claim is_nucleolus(costs, result.split)
+  claim treats_alike_units_equally(costs, result.split)
   claim (result.obstacle is none) == overcharges_nobody(costs, result.split)
   claim if result.obstacle is some(cover) { every_split_overcharges(costs, cover.groups) }
 
@@ -25,6 +31,7 @@ pub fn solve(costs: Costs) -> Solution {
     panic("the solver's split is the nucleolus")
   }
 
+  proof alike_units_pay_the_same(costs, split)
   if costs.satisfies_everyone(split) { return Solution { split, obstacle: none } }
 
   // The first stage's cover holds back the least happy groups.

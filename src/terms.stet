@@ -77,3 +77,25 @@ pub spec fn every_split_overcharges(costs: Costs, listed: [Counted]) -> Bool {
     if splits_bill(costs, split) { overcharges_one_of(costs, split, listed) }
   }
 }
+
+// The group with `joining` in the place of `leaving`.
+pub spec fn swapped(group: Int, leaving: Int, joining: Int) -> Int {
+  if leaving < 0 or joining < 0 { group } else { group - (1 << leaving) + (1 << joining) }
+}
+
+// No group's cost changes if it has the second unit in the place of the first.
+pub spec fn are_alike(costs: Costs, first: Int, second: Int) -> Bool {
+  every group in 1..whole(costs) {
+    if is_in(group, first) and not is_in(group, second) {
+      cost_of(costs, swapped(group, first, second)) == cost_of(costs, group)
+    }
+  }
+}
+
+pub spec fn treats_alike_units_equally(costs: Costs, split: Split) -> Bool {
+  split.shares.size == costs.unit_count and every first in 0..costs.unit_count {
+    every second in 0..costs.unit_count {
+      if are_alike(costs, first, second) { split.shares[first] == split.shares[second] }
+    }
+  }
+}

@@ -1,6 +1,9 @@
 // Turns exact shares into whole cents.
+part lemmas/rounding
+
 import ./costs { Costs, Split }
-import ./groups { Group }
+import ./groups { Group, Unit }
+import ./terms { is_in, overcharges_no_more, rounds, whole }
 
 // Rounds each share up or down to a cent, so that they still add up to the bill.
 //
@@ -8,16 +11,37 @@ import ./groups { Group }
 // nearest to the exact shares. If that leaves a tie, the earlier units pay the odd cents.
 pub fn to_cents(costs: Costs, exact: Split) -> Split {
   require exact.shares.size == costs.unit_count
+  claim rounds(costs, exact, result)
+  claim every other: Split {
+    if rounds(costs, exact, other) { overcharges_no_more(costs, result, other) }
+  }
 
-  List
-      .filled_by(costs.everyone() + 1, raised => round_up_only(exact, raised))
-      .filter(cents => is_rounding(costs, exact, cents))
-      .min_by(cents => (costs.worst_overcharge(cents), distance(exact, cents)))
+  choices = all_roundings(costs, exact)
+  choices.min_by(cents => (costs.worst_overcharge(cents), distance(exact, cents)))
     else panic("the exact shares add up to the bill, so some rounding does")
+}
+
+fn all_roundings(costs: Costs, exact: Split) -> List<Split> {
+  require exact.shares.size == costs.unit_count
+  claim every cents in result { rounds(costs, exact, cents) }
+  claim every cents: Split {
+    if rounds(costs, exact, cents) { result.has(cents) }
+  }
+
+  candidates = List.filled_by(costs.everyone() + 1, raised => round_up_only(exact, raised))
+  prove every cents: Split {
+    if rounds(costs, exact, cents) { candidates.has(cents) }
+  } by {
+    every_rounding_is_listed(costs, exact, candidates, cents)
+  }
+
+  candidates.filter(cents => is_rounding(costs, exact, cents))
 }
 
 // Rounds every share down, and adds a cent to those of the units in `raised`.
 fn round_up_only(exact: Split, raised: Group) -> Split {
+  claim is_raised_by(exact, result, raised)
+
   Split {
     shares: List.filled_by(
       exact.shares.size,
@@ -27,6 +51,11 @@ fn round_up_only(exact: Split, raised: Group) -> Split {
 }
 
 fn is_rounding(costs: Costs, exact: Split, cents: Split) -> Bool {
+  require exact.shares.size == costs.unit_count,
+    cents.shares.size == costs.unit_count,
+    cents.parts_per_cent == 1
+  claim result == rounds(costs, exact, cents)
+
   for unit in 0..costs.unit_count {
     if moved_by(exact, cents, unit) >= exact.parts_per_cent { return false }
   }

@@ -99,3 +99,22 @@ pub spec fn treats_alike_units_equally(costs: Costs, split: Split) -> Bool {
     }
   }
 }
+
+// Whole cents that add up to the bill, each less than a cent from the exact share.
+pub spec fn rounds(costs: Costs, exact: Split, cents: Split) -> Bool {
+  cents.parts_per_cent == 1 and adds_up(costs, cents) and is_within_a_cent(exact, cents)
+}
+
+pub spec fn is_within_a_cent(exact: Split, cents: Split) -> Bool {
+  cents.shares.size == exact.shares.size and every unit, share in cents.shares {
+    (share - 1) * exact.parts_per_cent < exact.shares[unit] < (share + 1) * exact.parts_per_cent
+  }
+}
+
+// For each group that `split` overcharges, `other` overcharges some group at least as much.
+pub spec fn overcharges_no_more(costs: Costs, split: Split, other: Split) -> Bool {
+  every group in 1..whole(costs) {
+    saved(costs, split, group) >= 0
+      or any worse in 1..whole(costs) { saved(costs, other, worse) <= saved(costs, split, group) }
+  }
+}

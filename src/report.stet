@@ -7,6 +7,7 @@ import ./groups { Group }
 import ./nucleolus
 import ./rounding
 import ./sheet { Sheet }
+import ./terms { adds_up, overcharges_nobody }
 
 // `is_satisfying` is true if the split in the text adds up to the bill and overcharges no group.
 pub data Report { text: Text, is_satisfying: Bool }
@@ -39,6 +40,8 @@ pub fn on_nucleolus(sheet: Sheet) -> Report {
 // Tests a proposal, which is in whole cents, and sets it beside the nucleolus.
 pub fn on_proposal(sheet: Sheet, proposal: Split) -> Report {
   require proposal.shares.size == sheet.costs.unit_count, proposal.parts_per_cent == 1
+  claim result.is_satisfying
+    == (adds_up(sheet.costs, proposal) and overcharges_nobody(sheet.costs, proposal))
 
   solution = nucleolus.solve(sheet.costs)
   is_satisfying = sheet.costs.satisfies_everyone(proposal)

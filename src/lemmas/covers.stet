@@ -56,7 +56,6 @@ proof fn cover_pays_multiple(costs: Costs, cover: Cover, amounts: [Int]) {
     each => each.count * paid(amounts, each.group),
     unit => cover.times * amounts[unit],
   )
-  sum_scaled(units, cover.times, unit => amounts[unit], unit => cover.times * amounts[unit])
 }
 
 proof fn none_pays_more(listed: [Counted], amounts: [Int]) {

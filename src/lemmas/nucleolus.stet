@@ -14,11 +14,6 @@ proof fn swap_changes_two_bits(group: Group, leaving: Unit, joining: Unit, unit:
     == (unit == joining or (unit != leaving and is_in(group, unit)))
 }
 
-proof fn swap_gives_a_group(costs: Costs, group: Group, leaving: Unit, joining: Unit) {
-  require group < whole(costs), has_only(group, leaving, joining), joining < costs.unit_count
-  claim 1 <= swapped(group, leaving, joining) < whole(costs)
-}
-
 proof fn one_unit_is_a_group(costs: Costs, unit: Unit, other: Unit) {
   require unit != other, unit < costs.unit_count, other < costs.unit_count
   claim 1 << unit < whole(costs), has_only(1 << unit, unit, other)
@@ -99,9 +94,7 @@ proof fn swap_lowers_savings(costs: Costs, split: Split, high: Unit, low: Unit, 
     has_only(swapped(group, low, high), high, low)
   claim saved(costs, split, swapped(group, low, high)) < saved(costs, split, group)
 
-  swap_gives_a_group(costs, group, low, high)
   swap_changes_two_bits(group, low, high, low)
-  swap_changes_two_bits(group, low, high, high)
   swap_changes_payment(split.shares, group, low, high)
 }
 
@@ -117,12 +110,12 @@ proof fn alike_unit_pays_no_more(costs: Costs, split: Split, high: Unit, low: Un
     transfer_keeps_total(costs.unit_count, high, low)
     transfer_changes_payment(costs.unit_count, high, low, helped)
     prove is_held_back(costs, split, helped)
-    prove helps(costs, change, helped)
+
+    // The transfer has to hurt a group that's no happier, and yet every group that it hurts is.
     prove hurts_one_no_happier(costs, split, change, helped)
     prove every hurt in 1..whole(costs) {
       if paid(change.amounts, hurt) > 0 { saved(costs, split, hurt) > saved(costs, split, helped) }
     } by {
-      transfer_changes_payment(costs.unit_count, high, low, hurt)
       swap_lowers_savings(costs, split, high, low, hurt)
     }
   }
@@ -137,10 +130,7 @@ proof fn alike_both_ways(costs: Costs, first: Unit, second: Unit) {
       cost_of(costs, swapped(group, second, first)) == cost_of(costs, group)
     }
   } by {
-    swap_gives_a_group(costs, group, second, first)
     swap_changes_two_bits(group, second, first, first)
-    swap_changes_two_bits(group, second, first, second)
-    prove swapped(swapped(group, second, first), first, second) == group
   }
 }
 

@@ -41,11 +41,6 @@ proof fn raised_units_are_found(exact: Split, cents: Split, end: Int, unit: Unit
   }
 }
 
-proof fn near_share_is_down_or_up(parts: Int, parts_per_cent: Int, share: Int) {
-  require parts_per_cent >= 1, (share - 1) * parts_per_cent < parts < (share + 1) * parts_per_cent
-  claim 0 <= share - parts.floor_div(parts_per_cent) <= 1
-}
-
 // Every rounding is one of those that `to_cents` tries.
 proof fn rounding_is_tried(costs: Costs, exact: Split, cents: Split) {
   require rounds(costs, exact, cents)
@@ -59,7 +54,6 @@ proof fn rounding_is_tried(costs: Costs, exact: Split, cents: Split) {
         + Int(is_in(raised_below(exact, cents, costs.unit_count), unit))
   } by {
     raised_units_are_found(exact, cents, costs.unit_count, unit)
-    near_share_is_down_or_up(exact.shares[unit], exact.parts_per_cent, share)
   }
 }
 
@@ -70,5 +64,4 @@ proof fn every_rounding_is_listed(costs: Costs, exact: Split, listed: [Split], c
   claim listed.has(cents)
 
   rounding_is_tried(costs, exact, cents)
-  prove listed[raised_below(exact, cents, costs.unit_count)].shares == cents.shares
 }

@@ -3,7 +3,7 @@
 ## Open questions
 - **Is seven the most units that can share a bill?** The spec gives the costs of "each combination of up to seven units". The whole bill is the cost of all the units together, so it's taken to be one of those, and an eighth unit is refused.
 - **When every split overcharges somebody, may a single unit be the one?** The spec defines the nucleolus as the split that makes the least happy group as happy as possible, so one unit is a group like any other. Some books first rule out charging a unit more than its own cost, and call this version the prenucleolus. The two are the same whenever some split satisfies every group.
-- **What if only a split in fractions of a cent satisfies every group?** Each share stays within a cent of the nucleolus. If every such rounding overcharges a group, the command takes the one that overcharges least, and says so. It doesn't look for whole-cent splits that are further away.
+- **What if the exact shares satisfy every group, but no rounding of them does?** Each share stays within a cent of the nucleolus. If every such rounding overcharges a group, the command takes the one that overcharges least, and says so. It doesn't look further from the nucleolus, though in rare cases a whole-cent split there would satisfy every group. `--test` can confirm one.
 
 ## Rules that must always hold
 1. The shares add up to the whole bill, to the cent.
@@ -13,3 +13,15 @@
 5. Rounding moves my share by less than a cent, and overcharges no group if another rounding would avoid that.
 6. A proposal passes exactly when it adds up to the bill and no group pays more than it would alone.
 7. No cost is guessed. One that's missing, repeated or unreadable is refused.
+
+## Other rules
+- The units are the names that have a line of their own, in the order of those lines.
+- Names match whatever their case or spacing. They can't contain `+`, `=` or a control character.
+- Files are UTF-8. An amount has at most two decimal places and no currency sign, and any commas have to separate thousands. The largest is 92,233,720,368,547,758.07.
+- A cost can be 0, but not negative. A larger group may cost less than a smaller one.
+- A share can be negative, which means that the unit is paid to take part.
+- A group that pays just what it would alone is satisfied.
+- Among roundings with the same worst overcharge, the nearest to the exact shares is taken. In a tie, the earlier units pay the odd cents.
+- Groups are listed with the least happy first, and their savings are worked out from the shares in whole cents.
+- A proposal that doesn't add up fails, and its savings are still shown. One that leaves out a unit is wrong input.
+- The groups that prove an overcharge needn't overlap, as when the bill is more than the units' own costs put together.

@@ -21,7 +21,7 @@
 - A cost can be 0, but not negative. A larger group may cost less than a smaller one.
 - A share can be negative, which means that the unit is paid to take part.
 - A group that pays just what it would alone is satisfied.
-- Among roundings with the same worst overcharge, the nearest to the exact shares is taken. In a tie, the earlier units pay the odd cents.
+- Among roundings with the same worst overcharge, the nearest to the exact shares is taken. In a tie, the first unit pays an odd cent if it can, then the second, and so on.
 - Groups are listed with the least happy first, and their savings are worked out from the shares in whole cents.
 - A proposal that doesn't add up fails, and its savings are still shown. One that leaves out a unit is wrong input.
 - The groups that prove an overcharge needn't overlap, as when the bill is more than the units' own costs put together.

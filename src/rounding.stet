@@ -8,7 +8,8 @@ import ./terms { is_in, overcharges_no_more, rounds, whole }
 // Rounds each share up or down to a cent, so that they still add up to the bill.
 //
 // Of the ways to do that, it takes the one whose worst overcharge is least, and then the one that's
-// nearest to the exact shares. If that leaves a tie, the earlier units pay the odd cents.
+// nearest to the exact shares. If that leaves a tie, the first unit pays an odd cent if it can,
+// then the second, and so on.
 pub fn to_cents(costs: Costs, exact: Split) -> Split {
   require exact.shares.size == costs.unit_count
   claim rounds(costs, exact, result)
@@ -17,7 +18,7 @@ pub fn to_cents(costs: Costs, exact: Split) -> Split {
   }
 
   choices = all_roundings(costs, exact)
-  choices.min_by(cents => (costs.worst_overcharge(cents), distance(exact, cents)))
+  choices.max_by(cents => (-costs.worst_overcharge(cents), -distance(exact, cents), cents.shares))
     else panic("the exact shares add up to the bill, so some rounding does")
 }
 

@@ -3,7 +3,7 @@ part lemmas/rounding
 
 import ./costs { Costs, Split }
 import ./groups { Group, Unit }
-import ./terms { is_in, overcharges_no_more, rounds, whole }
+import ./terms { is_best_rounding, is_in, moved_in_all, overcharges_no_more, rounds, whole }
 
 // Rounds each share up or down to a cent, so that they still add up to the bill.
 //
@@ -16,6 +16,8 @@ pub fn to_cents(costs: Costs, exact: Split) -> Split {
   claim every other: Split {
     if rounds(costs, exact, other) { overcharges_no_more(costs, result, other) }
   }
+
+  claim is_best_rounding(costs, exact, result)
 
   choices = all_roundings(costs, exact)
   choices.max_by(cents => (-costs.worst_overcharge(cents), -distance(exact, cents), cents.shares))
@@ -70,6 +72,8 @@ fn moved_by(exact: Split, cents: Split, unit: Int) -> i128 {
 }
 
 fn distance(exact: Split, cents: Split) -> i128 {
+  claim result == moved_in_all(exact, cents)
+
   var total: i128 = 0
   for unit in 0..exact.shares.size { total += moved_by(exact, cents, unit) }
   total

@@ -118,3 +118,35 @@ pub spec fn overcharges_no_more(costs: Costs, split: Split, other: Split) -> Boo
       or any worse in 1..whole(costs) { saved(costs, other, worse) <= saved(costs, split, group) }
   }
 }
+
+// How far rounding moved the shares in all, in the exact split's parts.
+pub spec fn moved_in_all(exact: Split, cents: Split) -> Int {
+  range_list(0, exact.shares.size).sum(
+    unit => ((cents.shares.get(unit) else 0) * exact.parts_per_cent - exact.shares[unit]).abs()
+  )
+}
+
+// A unit only pays less than in `other` if an earlier one pays more.
+pub spec fn earlier_units_pay(cents: Split, other: Split) -> Bool {
+  cents.shares.size == other.shares.size and every unit, share in cents.shares {
+    share >= other.shares[unit]
+      or any earlier in 0..unit { cents.shares[earlier] > other.shares[earlier] }
+  }
+}
+
+// The worst overcharge decides between two roundings, then which is nearer, and then who pays.
+pub spec fn is_no_worse(costs: Costs, exact: Split, cents: Split, other: Split) -> Bool {
+  if not overcharges_no_more(costs, cents, other) { return false }
+  if not overcharges_no_more(costs, other, cents) { return true }
+  if moved_in_all(exact, cents) != moved_in_all(exact, other) {
+    return moved_in_all(exact, cents) < moved_in_all(exact, other)
+  }
+
+  earlier_units_pay(cents, other)
+}
+
+pub spec fn is_best_rounding(costs: Costs, exact: Split, cents: Split) -> Bool {
+  rounds(costs, exact, cents) and every other: Split {
+    if rounds(costs, exact, other) { is_no_worse(costs, exact, cents, other) }
+  }
+}

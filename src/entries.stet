@@ -16,7 +16,7 @@ pub fn read(text: Str) -> List<Entry> {
     line = unicode.trim(written)
 
     // A comment needs its space, so that a unit called #2 isn't silently left out.
-    if line.is_empty() or line == "#" or line.starts_with("# ") { continue }
+    if line.is_empty() or unicode.words(line)[0] == "#" { continue }
     entries.push(read_entry(line.replace("\t", " "), index + 1))
   }
 
@@ -34,8 +34,8 @@ fn read_entry(text: Str, line: Int) -> Entry {
     message: "expected units and an amount, as in Main + Stunts = 1,250.00",
   }
 
-  names = before.split('+').map(name => unicode.trim(name).words().list().join(" "))
-  if names.any(name => name.is_empty()) {
+  names = before.split('+').map(name => single_spaced(name))
+  if names.any(name => name_key(name).is_empty()) {
     fail Mistake { line, message: "a unit's name is missing" }
   }
 
@@ -54,6 +54,15 @@ fn read_entry(text: Str, line: Int) -> Entry {
 
   Entry { line, names, cents }
 }
+
+// Two names are the same unit's if they have the same key. Text that's pasted from a document can
+// bring odd spaces and invisible characters with it, and nobody could see that those differ.
+pub fn name_key(name: Str) -> Text {
+  visible = unicode.split_where(name, char => unicode.is_default_ignorable(char)).join("")
+  unicode.name_key(single_spaced(visible))
+}
+
+fn single_spaced(text: Str) -> Text { unicode.words(text).join(" ") }
 
 // Commas have to separate thousands, so that 12,50 or 0,125 is refused and isn't misread.
 fn is_amount(text: Str) -> Bool {

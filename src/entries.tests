@@ -7,6 +7,12 @@ test "comments, blank lines, spacing and Windows line endings are ignored" {
   ]
 }
 
+test "any kind of space can follow a comment's #, or come between a name's words" {
+  space = each("\t", "\u{a0}", "\u{2009}", "\u{202f}", "\u{3000}", " \u{a0} ")
+  expect read("#{space}Main = 1\n{space}Second{space}unit{space}={space}5{space}")
+    == [Entry { line: 2, names: ["Second unit"], cents: 500 }]
+}
+
 expect cents_in("1,234,567.8") == 123_456_780
 expect cents_in("1234567") == 123_456_700
 expect cents_in("-1,000.05") == -100_005
@@ -28,6 +34,7 @@ test "other mistakes are named, with their line" {
   (text, message) = each(
     ("Main 5", "expected units and an amount, as in Main + Stunts = 1,250.00"),
     ("= 5", "a unit's name is missing"),
+    ("\u{200b} = 5", "a unit's name is missing"),
     ("Main + = 5", "a unit's name is missing"),
     ("Ma\u{1b}[31min = 5", "the line has a control character in it"),
     (

@@ -1,5 +1,4 @@
 // The accountant's sheet: the units' names, and what every group of them would pay alone.
-import unicode
 import ./costs { Cost, Costs, Split }
 import ./entries { Entry, Mistake }
 import ./groups { Group, Unit, UnitCount }
@@ -79,8 +78,8 @@ fn unit_names(lines: [Entry]) -> List<Text> {
 }
 
 fn find_unit(names: [Text], name: Str) -> Unit? {
-  key = unicode.name_key(name)
-  try names.find_where(each => unicode.name_key(each) == key)
+  key = entries.name_key(name)
+  try names.find_where(each => entries.name_key(each) == key)
 }
 
 fn unit_called(name: Str, entry: Entry, names: [Text]) -> Unit {

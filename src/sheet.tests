@@ -6,6 +6,31 @@ test "a unit's name is matched whatever its case, and is kept as its own line ha
     == Sheet { names: ["Main", "Zoë"], costs: Costs { unit_count: 2, alone: [0, 60, 50, 101] } }
 }
 
+test "a name that's pasted from a document matches one that looks the same" {
+  pasted = each(
+    "Second\u{a0}unit",
+    "Second \u{200b} unit",
+    "Sec\u{ad}ond unit",
+    "\u{feff}Second unit\u{2060}",
+  )
+
+  costs = Costs { unit_count: 2, alone: [0, 100, 200, 300] }
+  expect read("{pasted} = 1\nB = 2\nSecond unit + B = 3").costs == costs
+
+  typed = read("Second unit = 1\nB = 2\n{pasted} + B = 3")
+  expect typed == Sheet { names: ["Second unit", "B"], costs }
+  expect typed.read_proposal("B = 2\n{pasted} = 1") == Split { shares: [100, 200] }
+  expect read("Second unit = 1\n{pasted} = 2") fails Mistake {
+    line: 2,
+    message: "Second unit already has a cost, on line 1",
+  }
+}
+
+test "names that look different are different units" {
+  other = each("Zoe", "Zo ë", "Zoë 2")
+  expect read("Zoë = 1\n{other} = 2\nZoë + {other} = 3").names == ["Zoë", other]
+}
+
 test "every cost is read, in whatever order the combinations and their names come" (
   sample: Sample,
 ) {

@@ -9,8 +9,9 @@ part lemmas/covers
 import ./costs { Costs, Split }
 import ./groups { Group }
 import ./terms {
-  AnySplit, Change, cost_of, every_split_overcharges, helps, hurts_one_no_happier, is_held_back,
-  is_in, is_nucleolus, overcharges_one_of, paid, saved, splits_bill, whole,
+  AnySplit, Change, are_most_overcharged, cost_in_all, cost_of, every_split_overcharges,
+  figures_show_overcharge, helps, hurts_one_no_happier, is_cover, is_held_back, is_in, is_nucleolus,
+  overcharges_one_of, paid, saved, splits_bill, whole,
 }
 
 pub data Counted { group: Group, count: Int }
@@ -67,13 +68,27 @@ pub fn Cover.cost_alone(self, costs: Costs) -> i128 {
 }
 
 // Returns what the cover's groups pay under any split, in cents.
-pub fn Cover.cost_shared(self, costs: Costs) -> i128 { i128(@times) * costs.bill() }
+pub fn Cover.cost_shared(self, costs: Costs) -> i128 {
+  claim result == @times * cost_of(costs, whole(costs))
+
+  i128(@times) * costs.bill()
+}
 
 // Returns true if this cover shows that every split overcharges one of its groups.
 pub fn Cover.proves_overcharge(self, costs: Costs) -> Bool {
+  claim result == figures_show_overcharge(costs, self)
   claim if result { every_split_overcharges(costs, @groups) }
 
   if not @is_valid(costs) or @cost_alone(costs) >= @cost_shared(costs) { return false }
   proof cheap_cover_rules_out_every_split(costs, self)
   true
+}
+
+// Returns true if each of this cover's groups has the split's worst overcharge, so that none is
+// blamed for a problem that it has no part in.
+pub fn Cover.has_only_most_overcharged(self, costs: Costs, split: Split) -> Bool {
+  claim if result { are_most_overcharged(costs, split, @groups) }
+
+  worst = costs.worst_overcharge(split)
+  worst > 0 and @groups.all(each => costs.savings(split, each.group) == -worst)
 }

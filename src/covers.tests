@@ -35,3 +35,13 @@ test "groups that aren't a cover prove nothing" {
   ]
   expect not Cover { groups: negative, times: -1 }.proves_overcharge(by_size([100, 120, 150]))
 }
+
+test "a list of every group can prove an overcharge, but blames groups that have no part in it" {
+  costs = by_size([100, 120, 300])
+  split = Split { shares: [100, 100, 100] }
+  everything = once_each([0b001, 0b010, 0b100, 0b011, 0b101, 0b110], 3)
+  expect everything.proves_overcharge(costs)
+  expect not everything.has_only_most_overcharged(costs, split)
+  expect pairs().has_only_most_overcharged(costs, split)
+  expect not pairs().has_only_most_overcharged(by_size([100, 200, 300]), split)
+}

@@ -10,8 +10,9 @@ import ./covers { Counted, Cover }
 import ./groups { Group, Unit }
 import ./simplex { Column, Optimum }
 import ./terms {
-  Change, are_alike, cost_of, every_split_overcharges, helps, hurts_one_no_happier, is_held_back,
-  is_in, is_nucleolus, overcharges_nobody, paid, saved, swapped, treats_alike_units_equally, whole,
+  Change, are_alike, are_most_overcharged, cost_of, every_split_overcharges,
+  figures_show_overcharge, helps, hurts_one_no_happier, is_held_back, is_in, is_nucleolus,
+  overcharges_nobody, paid, saved, swapped, treats_alike_units_equally, whole,
 }
 
 pub data Solution {
@@ -25,6 +26,10 @@ pub fn solve(costs: Costs) -> Solution {
   claim treats_alike_units_equally(costs, result.split)
   claim (result.obstacle is none) == overcharges_nobody(costs, result.split)
   claim if result.obstacle is some(cover) { every_split_overcharges(costs, cover.groups) }
+  claim if result.obstacle is some(cover) {
+    figures_show_overcharge(costs, cover)
+      and are_most_overcharged(costs, result.split, cover.groups)
+  }
 
   (split, evidence) = search(costs)
   if not covers.prove_nucleolus(evidence, costs, split) {
@@ -36,7 +41,10 @@ pub fn solve(costs: Costs) -> Solution {
 
   // The first stage's cover holds back the least happy groups.
   obstacle = evidence[0]
-  if not obstacle.proves_overcharge(costs) { panic("the least happy groups prove the overcharge") }
+  if not obstacle.proves_overcharge(costs) or not obstacle.has_only_most_overcharged(costs, split) {
+    panic("the least happy groups prove the overcharge")
+  }
+
   Solution { split, obstacle }
 }
 

@@ -133,3 +133,13 @@ test "an obstacle shows just how much the least happy group is overcharged" (sam
     expect shortfall * split.parts_per_cent == -least * cover.groups.sum(each => each.count)
   }
 }
+
+test "an obstacle is short enough to check by hand" (sample: Sample) {
+  cover = solve(sample.costs()).obstacle else return
+  expect 2 <= cover.groups.size <= sample.unit_count
+  expect Set.of(cover.groups.map(each => each.group)).size == cover.groups.size
+
+  var divisor = 0
+  for each in cover.groups { divisor = divisor.gcd(each.count) }
+  expect divisor == 1
+}

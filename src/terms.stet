@@ -1,7 +1,7 @@
 // The terms that the claims are stated in. They follow SPEC.md, and call none of the program's
 // code.
 import ./costs { Costs, Split }
-import ./covers { Counted }
+import ./covers { Counted, Cover }
 
 pub spec fn is_in(group: Int, unit: Int) -> Bool { unit >= 0 and (group >> unit) & 1 == 1 }
 
@@ -75,6 +75,36 @@ pub spec fn overcharges_one_of(costs: Costs, split: AnySplit, listed: [Counted])
 pub spec fn every_split_overcharges(costs: Costs, listed: [Counted]) -> Bool {
   every split: AnySplit {
     if splits_bill(costs, split) { overcharges_one_of(costs, split, listed) }
+  }
+}
+
+pub spec fn times_counted(listed: [Counted], unit: Int) -> Int {
+  listed.sum(each => if is_in(each.group, unit) { each.count } else { 0 })
+}
+
+// The groups could each walk away, and their counts add up to `times` for every unit.
+pub spec fn is_cover(costs: Costs, cover: Cover) -> Bool {
+  (every unit in 0..costs.unit_count { times_counted(cover.groups, unit) == cover.times })
+    and every each in cover.groups { each.count > 0 and 1 <= each.group < whole(costs) }
+}
+
+pub spec fn cost_in_all(listed: [Counted], costs: Costs) -> Int {
+  listed.sum(each => each.count * cost_of(costs, each.group))
+}
+
+// What a reader checks by hand: that every unit is counted `times` times, and that the groups' own
+// costs come to less than that many bills.
+pub spec fn figures_show_overcharge(costs: Costs, cover: Cover) -> Bool {
+  is_cover(costs, cover)
+    and cost_in_all(cover.groups, costs) < cover.times * cost_of(costs, whole(costs))
+}
+
+// The split overcharges each of these groups, and overcharges no group by more.
+pub spec fn are_most_overcharged(costs: Costs, split: Split, listed: [Counted]) -> Bool {
+  every each in listed {
+    saved(costs, split, each.group) < 0 and every group in 1..whole(costs) {
+      saved(costs, split, each.group) <= saved(costs, split, group)
+    }
   }
 }
 

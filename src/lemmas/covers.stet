@@ -1,20 +1,7 @@
 part of covers
 
-spec fn times_counted(listed: [Counted], unit: Int) -> Int {
-  listed.sum(each => if is_in(each.group, unit) { each.count } else { 0 })
-}
-
-spec fn is_cover(costs: Costs, cover: Cover) -> Bool {
-  (every unit in 0..costs.unit_count { times_counted(cover.groups, unit) == cover.times })
-    and every each in cover.groups { each.count > 0 and 1 <= each.group < whole(costs) }
-}
-
 spec fn paid_in_all(listed: [Counted], amounts: [Int]) -> Int {
   listed.sum(each => each.count * paid(amounts, each.group))
-}
-
-spec fn cost_in_all(listed: [Counted], costs: Costs) -> Int {
-  listed.sum(each => each.count * cost_of(costs, each.group))
 }
 
 spec fn counted_amount(amounts: [Int], each: Counted, unit: Int) -> Int {

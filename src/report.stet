@@ -1,55 +1,96 @@
 // What the command prints. The verdict comes first, since the table of groups can have 126 rows.
+part lemmas/report
+
 import unicode
-import ./costs { Split }
+import ./costs { Costs, Split }
 import ./covers { Cover }
 import ./entries { money }
 import ./groups { Group }
-import ./nucleolus
+import ./nucleolus { Solution }
 import ./rounding
 import ./sheet { Sheet }
-import ./terms { adds_up, overcharges_nobody }
+import ./terms {
+  AnySplit, adds_up, every_split_overcharges, figures_show_overcharge, is_best_rounding,
+  is_nucleolus, is_solution, overcharges_nobody, overcharges_one_of, rounds, splits_bill,
+}
+
+const satisfied = "With these shares, no group pays more than it would alone.\n"
+const impossible = "No split can satisfy every group. These groups' costs prove it:\n"
+
+const unroundable =
+  "The exact shares satisfy every group, but every way of rounding them to cents overcharges one.\n"
+
+const passes =
+  "The proposal passes: it adds up to the bill, and no group pays more than it would alone.\n"
 
 // `is_satisfying` is true if the split in the text adds up to the bill and overcharges no group.
 pub data Report { text: Text, is_satisfying: Bool }
 
 pub fn on_nucleolus(sheet: Sheet) -> Report {
+  spec solved = nucleolus.solve(sheet.costs)
+  spec exact = solved.split
+  spec rounded = rounding.to_cents(sheet.costs, exact)
+  claim is_nucleolus(sheet.costs, exact) and is_best_rounding(sheet.costs, exact, rounded)
+  claim result.is_satisfying == overcharges_nobody(sheet.costs, rounded)
+  claim result.text.starts_with(verdict_on(sheet, solved, rounded))
+  claim result.text.contains(shares_table(sheet, rounded, exact))
+  claim result.text.contains(savings_table(sheet, rounded))
+
   solution = nucleolus.solve(sheet.costs)
   cents = rounding.to_cents(sheet.costs, solution.split)
-  is_satisfying = sheet.costs.satisfies_everyone(cents)
-  verdict = if solution.obstacle is some(cover) {
-    paragraphs([
-      impossibility(sheet, cover),
-      "Before rounding, these shares make the worst overcharge as small as it can be.\n",
-    ])
-  } else if is_satisfying {
-    "With these shares, no group pays more than it would alone.\n"
-  } else {
-    rounding_warning(sheet.costs.worst_overcharge(cents))
-  }
-
   Report {
     text: paragraphs([
-      verdict,
+      verdict_on(sheet, solution, cents),
       shares_table(sheet, cents, solution.split),
       savings_table(sheet, cents),
     ]),
-    is_satisfying,
+    is_satisfying: sheet.costs.satisfies_everyone(cents),
   }
+}
+
+// Says whether the rounded shares satisfy every group, and if they don't, why not.
+fn verdict_on(sheet: Sheet, solution: Solution, cents: Split) -> Text {
+  proved require is_solution(sheet.costs, solution),
+    is_best_rounding(sheet.costs, solution.split, cents)
+  claim (result == satisfied) == overcharges_nobody(sheet.costs, cents)
+  claim result.starts_with(impossible) == not overcharges_nobody(sheet.costs, solution.split)
+  claim if solution.obstacle is some(cover) { result.starts_with(impossibility(sheet, cover)) }
+  claim if result.starts_with(unroundable) {
+    overcharges_nobody(sheet.costs, solution.split) and every other: Split {
+      if rounds(sheet.costs, solution.split, other) { not overcharges_nobody(sheet.costs, other) }
+    }
+  }
+
+  if solution.obstacle is some(cover) {
+    proof obstacle_stops(sheet.costs, cover, solution.split)
+    proof obstacle_stops(sheet.costs, cover, cents)
+    text = impossibility(sheet, cover)
+      + "\nBefore rounding, these shares make the worst overcharge as small as it can be.\n"
+    prove text[0] == 'N'
+    return text
+  }
+
+  worst = sheet.costs.worst_overcharge(cents)
+  if worst == 0 { return satisfied }
+  unroundable + "With these shares, no group is overcharged by more than {money(worst)}.\n"
 }
 
 // Tests a proposal, which is in whole cents, and sets it beside the nucleolus.
 pub fn on_proposal(sheet: Sheet, proposal: Split) -> Report {
   require proposal.shares.size == sheet.costs.unit_count, proposal.parts_per_cent == 1
+  spec solved = nucleolus.solve(sheet.costs)
+  spec rounded = rounding.to_cents(sheet.costs, solved.split)
   claim result.is_satisfying
     == (adds_up(sheet.costs, proposal) and overcharges_nobody(sheet.costs, proposal))
+  claim result.text.starts_with(passes) == result.is_satisfying
+  claim result.text.contains(savings_table(sheet, proposal))
+  claim result.text.contains(comparison_table(sheet, proposal, rounded))
+  claim if solved.obstacle is some(cover) { result.text.contains(impossibility(sheet, cover)) }
 
   solution = nucleolus.solve(sheet.costs)
   is_satisfying = sheet.costs.satisfies_everyone(proposal)
-  verdict = if is_satisfying {
-    "The proposal passes: it adds up to the bill, and no group pays more than it would alone.\n"
-  } else {
-    "The proposal fails:\n" + faults(sheet, proposal)
-  }
+  verdict = if is_satisfying { passes } else { "The proposal fails:\n" + faults(sheet, proposal) }
+  prove verdict.size > 13 and (verdict[13] == 'p') == is_satisfying
 
   Report {
     text: paragraphs([
@@ -87,6 +128,9 @@ fn faults(sheet: Sheet, proposal: Split) -> Text {
 
 // Sets out the proof that no split satisfies every group, so that a reader can check it by hand.
 fn impossibility(sheet: Sheet, cover: Cover) -> Text {
+  proved require figures_show_overcharge(sheet.costs, cover)
+  claim result.starts_with(impossible)
+
   alone = cover.cost_alone(sheet.costs)
   shared = cover.cost_shared(sheet.costs)
   var rows: List<List<Text>> = [["Group", "Alone", "Counted", "Total"]]
@@ -108,17 +152,12 @@ fn impossibility(sheet: Sheet, cover: Cover) -> Text {
   }
 
   paragraphs([
-    "No split can satisfy every group. These groups' costs prove it:\n",
+    impossible,
     unicode.format_table(rows, [:left, :right, :right, :right]),
     "Every unit is counted {how_often}, so under any split these groups pay "
       + "{cover.times} x {money(sheet.costs.bill())} = {money(shared)}.\n"
       + "That's {money(shared - alone)} more than they'd pay alone, so at least one is overcharged.\n",
   ])
-}
-
-fn rounding_warning(worst_overcharge: i128) -> Text {
-  "The exact shares satisfy every group, but every way of rounding them to cents overcharges one.\n"
-    + "With these shares, no group is overcharged by more than {money(worst_overcharge)}.\n"
 }
 
 fn shares_table(sheet: Sheet, cents: Split, exact: Split) -> Text {
@@ -181,4 +220,19 @@ fn savings_table(sheet: Sheet, cents: Split) -> Text {
   unicode.format_table(rows, [:left, :right, :right, :right])
 }
 
-fn paragraphs(texts: [Text]) -> Text { texts.filter(text => not text.is_empty()).join("\n") }
+// Puts a blank line between the texts, and leaves out those that are empty.
+fn paragraphs(texts: [Text]) -> Text {
+  claim every text in texts { result.contains(text) }
+  claim if texts.size > 0 { result.starts_with(texts[0]) }
+
+  var joined = ""
+  for at, text in texts {
+    invariant every earlier in texts[..at] { joined.contains(earlier) }
+    invariant if at > 0 { joined.starts_with(texts[0]) } else { joined.is_empty() }
+
+    if not joined.is_empty() and not text.is_empty() { joined.add("\n") }
+    joined.add(text)
+  }
+
+  joined
+}

@@ -2,6 +2,7 @@
 // code.
 import ./costs { Costs, Split }
 import ./covers { Counted, Cover }
+import ./nucleolus { Solution }
 
 pub spec fn is_in(group: Int, unit: Int) -> Bool { unit >= 0 and (group >> unit) & 1 == 1 }
 
@@ -106,6 +107,16 @@ pub spec fn are_most_overcharged(costs: Costs, split: Split, listed: [Counted]) 
       saved(costs, split, each.group) <= saved(costs, split, group)
     }
   }
+}
+
+// The nucleolus, with an obstacle just when every split overcharges some group.
+pub spec fn is_solution(costs: Costs, solution: Solution) -> Bool {
+  is_nucleolus(costs, solution.split)
+    and if solution.obstacle is some(cover) {
+      figures_show_overcharge(costs, cover) and every_split_overcharges(costs, cover.groups)
+    } else {
+      overcharges_nobody(costs, solution.split)
+    }
 }
 
 // The group with `joining` in the place of `leaving`.

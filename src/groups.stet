@@ -15,6 +15,8 @@ pub fn everyone(unit_count: UnitCount) -> Group { (1 << unit_count) - 1 }
 pub fn has(group: Group, unit: Unit) -> Bool { (group >> unit) & 1 == 1 }
 
 pub fn members(group: Group) -> List<Unit> {
+  claim every unit in 0..max_units { result.has(unit) == has(group, unit) }
+
   var units = List<Unit>()
   for unit in 0..max_units {
     if has(group, unit) { units.push(unit) }
@@ -25,6 +27,8 @@ pub fn members(group: Group) -> List<Unit> {
 
 // Lists every group as people would: the single units, then the pairs, and so on up to everyone.
 pub fn by_size(unit_count: UnitCount) -> List<Group> {
+  claim every group in 1..1 << unit_count { result.has(group) }
+
   var all = List<Group>()
   for group in 1..=everyone(unit_count) { all.push(group) }
   all.sorted_by(group => (members(group).size, members(group)))

@@ -1,0 +1,131 @@
+// The reports' tables. Their cells stay apart until they're printed, so that claims can name them.
+import unicode
+import ./costs { Split }
+import ./covers { Cover }
+import ./entries { money }
+import ./groups { Group }
+import ./sheet { Sheet }
+import ./terms { saved, whole }
+
+// The first column has names, and is followed by `number_columns` that line up on the right.
+pub data Table { headings: List<Text>, rows: List<List<Text>>, number_columns: Size = 3 }
+
+// A table with no rows is left out.
+pub fn Table.text(self) -> Text {
+  if @rows.is_empty() { return "" }
+  unicode.format_table([@headings] + @rows, [:left] + List.filled(@number_columns, :right))
+}
+
+pub fn shares(sheet: Sheet, cents: Split, exact: Split) -> Table {
+  claim result.rows.size == sheet.names.size + 1
+  claim every unit, name in sheet.names {
+    result.rows[unit][0] == name and result.rows[unit][1] == money(cents.shares[unit])
+  }
+
+  var rows = List<List<Text>>()
+  for unit, name in sheet.names {
+    (amount, fraction) = exact_amount(exact.shares[unit], exact.parts_per_cent)
+    rows.push([name, money(cents.shares[unit]), amount, fraction])
+  }
+
+  rows.push(["Whole bill", money(sheet.costs.bill())])
+  Table { headings: ["Unit", "Share", "Before rounding"], rows, number_columns: 2 }
+}
+
+// Returns an amount's whole cents, and the fraction of a cent that's left over, if there's one.
+fn exact_amount(parts: i128, parts_per_cent: i128) -> (Text, Text) {
+  rest = Split { shares: [parts % parts_per_cent], parts_per_cent }.reduced()
+  sign = if parts < 0 { "-" } else { "+" }
+  fraction = "{sign} {rest.shares[0].abs()}/{rest.parts_per_cent} cent"
+  (money(parts / parts_per_cent), if rest.shares[0] == 0 { "" } else { fraction })
+}
+
+pub fn comparison(sheet: Sheet, proposal: Split, best: Split) -> Table {
+  claim result.rows.size == sheet.names.size + 1
+  claim every unit, name in sheet.names {
+    result.rows[unit][0] == name
+      and result.rows[unit][1] == money(proposal.shares[unit])
+      and result.rows[unit][2] == money(best.shares[unit])
+  }
+
+  var rows = List<List<Text>>()
+  for unit, name in sheet.names {
+    rows.push(comparison_row(name, proposal.shares[unit], best.shares[unit]))
+  }
+
+  everyone = sheet.costs.everyone()
+  rows.push(comparison_row("In all", proposal.paid_by(everyone), best.paid_by(everyone)))
+  Table { headings: ["Unit", "Proposed", "Nucleolus", "Difference"], rows }
+}
+
+fn comparison_row(name: Str, proposed: i128, best: i128) -> List<Text> {
+  [name, money(proposed), money(best), money(proposed - best)]
+}
+
+pub fn cover(sheet: Sheet, shown: Cover) -> Table {
+  claim result.rows.size == shown.groups.size + 1
+  claim every at, each in shown.groups {
+    result.rows[at][0] == sheet.label(each.group)
+      and result.rows[at][1] == money(sheet.costs.alone[each.group])
+      and result.rows[at][2] == "{each.count}"
+  }
+
+  claim result.rows[shown.groups.size][3] == money(shown.cost_alone(sheet.costs))
+
+  var rows = List<List<Text>>()
+  for done, each in shown.groups {
+    invariant rows.size == done and every at in 0..done {
+      rows[at].size == 4
+        and rows[at][0] == sheet.label(shown.groups[at].group)
+        and rows[at][1] == money(sheet.costs.alone[shown.groups[at].group])
+        and rows[at][2] == "{shown.groups[at].count}"
+    }
+
+    cost = sheet.costs.alone[each.group]
+    rows.push([
+      sheet.label(each.group),
+      money(cost),
+      "{each.count}",
+      money(i128(each.count) * cost),
+    ])
+  }
+
+  rows.push(["In all", "", "", money(shown.cost_alone(sheet.costs))])
+  Table { headings: ["Group", "Alone", "Counted", "Total"], rows }
+}
+
+pub fn savings(sheet: Sheet, cents: Split) -> Table {
+  spec listed = least_happy_first(sheet, cents)
+  claim result.rows.size == listed.size
+  claim every at, group in listed {
+    result.rows[at][0] == sheet.label(group)
+      and result.rows[at][3] == money(sheet.costs.savings(cents, group))
+      and (result.rows[at][4] == "overcharged") == (saved(sheet.costs, cents, group) < 0)
+  }
+
+  var rows = List<List<Text>>()
+  for group in least_happy_first(sheet, cents) {
+    amount = sheet.costs.savings(cents, group)
+    rows.push([
+      sheet.label(group),
+      money(sheet.costs.alone[group]),
+      money(cents.paid_by(group)),
+      money(amount),
+      if amount < 0 { "overcharged" } else { "" },
+    ])
+  }
+
+  Table { headings: ["Group", "Alone", "Pays", "Saves"], rows }
+}
+
+// Lists the groups that could walk away from the bill.
+pub fn least_happy_first(sheet: Sheet, cents: Split) -> List<Group> {
+  claim every group in 1..whole(sheet.costs) { result.has(group) }
+  claim every at in 1..result.size {
+    saved(sheet.costs, cents, result[at - 1]) <= saved(sheet.costs, cents, result[at])
+  }
+
+  groups.by_size(sheet.costs.unit_count)
+    .filter(group => group != sheet.costs.everyone())
+    .sorted_by(group => sheet.costs.savings(cents, group))
+}

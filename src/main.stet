@@ -27,12 +27,33 @@ fn load<T: Owned>(file: cli.File, parse: fn(Str) -> T fails Mistake) -> T {
 }
 
 fn run(options: Options) -> Report {
+  claim if succeeds and options.proposal is none {
+    any sheet.read(_) returned entered { result == report.on_nucleolus(entered) }
+  }
+
+  claim if succeeds and options.proposal is not none {
+    any sheet.Sheet.read_proposal(entered, _) returned proposal {
+      result == report.on_proposal(entered, proposal)
+    }
+  }
+
   entered = load(options.costs, text => sheet.read(text))
   file = options.proposal else return report.on_nucleolus(entered)
   report.on_proposal(entered, load(file, text => entered.read_proposal(text)))
 }
 
 fn main() -> u8 {
+  // Unless output is lost, the whole report is printed, and the exit code is its verdict.
+  claim every run(_) returned answer {
+    if io.with_stdout failed _ {
+      result == 3
+    } else {
+      io.printed() == answer.text.bytes and result == if answer.is_satisfying { 0 } else { 1 }
+    }
+  }
+
+  claim if run failed _ { result == 2 and io.with_stdout never called }
+
   options = cli.read<Options>("split-bill") catch e { return cli.report(e) }
   answer = run(options) catch bad {
     io.print_error("split-bill: {bad.message}")

@@ -56,6 +56,12 @@ expect_text out '13,176,245,766,935,394.00'
 expect_exit 1 "$PROGRAM" largest --test proposal
 expect_text out 'less than the bill'
 
+# Output that's lost mustn't look like a verdict. Only some systems have a device that's always full.
+if [ -c /dev/full ]; then
+  expect_exit 3 sh -c '"$PROGRAM" generators > /dev/full'
+  expect_text err 'the output is incomplete'
+fi
+
 expect_exit 2 "$PROGRAM" missing
 expect_text err 'no such file or folder'
 

@@ -7,14 +7,53 @@ pub data Sheet { names: List<Text>, costs: Costs } where names.size == costs.uni
 
 // Reads a sheet, which has to give one cost for each group. The units are those that have a line of
 // their own, in the order of those lines.
-pub fn read(text: Str) -> Sheet {
-  lines = entries.read(text)
+pub fn read(text: Str) -> Sheet { from_lines(entries.read(text)) }
+
+fn from_lines(lines: [Entry]) -> Sheet {
+  // Every line's amount is its group's cost. No group is without a line, or has two.
+  claim if succeeds {
+    every entry in lines {
+      result.costs.alone[group_in(entry, result.names)] == entry.cents
+    }
+  }
+
+  claim if succeeds {
+    every group in 1..result.costs.alone.size {
+      any entry in lines { group_in(entry, result.names) == group }
+    }
+  }
+
+  claim if succeeds {
+    every at, entry in lines {
+      every earlier in 0..at {
+        group_in(lines[earlier], result.names) != group_in(entry, result.names)
+      }
+    }
+  }
+
   names = unit_names(lines)
   unit_count = UnitCount.of(names.size)
     else fail Mistake { message: "no unit has a cost of its own, as in Main = 900.00" }
 
   var alone = List<Cost>.filled(1 << unit_count, 0), line_of = Map<Group, Int>()
-  for entry in lines {
+  for done, entry in lines {
+    invariant alone.size == 1 << unit_count
+    invariant every at in 0..done {
+      group_in(lines[at], names) returns found
+        and line_of.has(found)
+        and alone[found] == lines[at].cents
+    }
+
+    invariant every listed, _ in line_of {
+      any at in 0..done { group_in(lines[at], names) == listed }
+    }
+
+    invariant every at in 0..done {
+      every earlier in 0..at {
+        group_in(lines[earlier], names) != group_in(lines[at], names)
+      }
+    }
+
     group = group_in(entry, names)
     if line_of.get(group) is some(earlier) {
       fail entry.mistake("{label(names, group)} already has a cost, on line {earlier}")
@@ -36,9 +75,30 @@ pub fn read(text: Str) -> Sheet {
 }
 
 // Reads a proposed split, which has to give one share for each unit. They needn't add up.
-pub fn Sheet.read_proposal(self, text: Str) -> Split {
+pub fn Sheet.read_proposal(self, text: Str) -> Split { @proposal_in(entries.read(text)) }
+
+fn Sheet.proposal_in(self, lines: [Entry]) -> Split {
+  // Every line's amount is its unit's share, and no unit is without a line.
+  claim if succeeds {
+    result.parts_per_cent == 1 and result.shares.size == @names.size and every entry in lines {
+      find_unit(@names, entry.names[0]) is some(unit) and result.shares[unit] == entry.cents
+    }
+  }
+
+  claim if succeeds {
+    every unit in 0..@names.size {
+      any entry in lines { find_unit(@names, entry.names[0]) == unit }
+    }
+  }
+
   var shares = List.filled(@names.size, i128(0)), line_of = Map<Unit, Int>()
-  for entry in entries.read(text) {
+  for done, entry in lines {
+    invariant every listed, _ in line_of {
+      any at in 0..done {
+        lines[at].names.size == 1 and find_unit(@names, lines[at].names[0]) == listed
+      }
+    }
+
     [name] = entry.names else fail entry.mistake("a proposal has one unit on each line")
     unit = unit_called(name, entry, @names)
     if line_of.get(unit) is some(earlier) {
@@ -89,6 +149,12 @@ fn unit_called(name: Str, entry: Entry, names: [Text]) -> Unit {
 }
 
 fn group_in(entry: Entry, names: [Text]) -> Group {
+  claim if succeeds {
+    every unit in 0..groups.max_units {
+      groups.has(result, unit) == any name in entry.names { find_unit(names, name) == unit }
+    }
+  }
+
   var group: Group = 0
   for name in entry.names {
     unit = unit_called(name, entry, names)

@@ -1,0 +1,163 @@
+// These tests read a report as an accountant would, and check its figures against the costs.
+import ./samples { Sample }
+
+const names: List<Text> = ["A", "B", "C", "D", "E", "F", "G"]
+
+fn sheet_of(costs: Costs) -> Sheet { Sheet { names: names[..costs.unit_count], costs } }
+
+fn cents_in(amount: Str) -> i128 {
+  expect amount[amount.size - 3] == '.'
+  var cents: i128 = 0
+  for byte in amount.bytes {
+    if byte.to_digit(10) is some(digit) { cents = 10 * cents + digit }
+  }
+
+  if amount.starts_with("-") { -cents } else { cents }
+}
+
+fn units_in(label: Str) -> List<Int> {
+  label.split('+').map(name => names.find(name.trim()) else panic("the label names units"))
+}
+
+fn cost_in(costs: Costs, label: Str) -> i128 {
+  costs.alone[units_in(label).sum(unit => 2.pow(unit))]
+}
+
+fn cells_in(line: Str) -> List<Text> {
+  line.split_text("  ").filter(cell => not cell.is_empty()).map(cell => "{cell.trim()}")
+}
+
+// Returns the rows of the table that has this heading.
+fn rows_under(heading: Str, text: Str) -> List<List<Text>> {
+  for paragraph in text.split_text("\n\n") {
+    rows = paragraph.lines().map(line => cells_in(line))
+    if rows[0].has(heading) { return copy rows[1..] }
+  }
+
+  []
+}
+
+// Checks the table of savings, and returns the overcharged groups with the amounts, worst first.
+fn expect_savings(text: Str, costs: Costs, shares: [i128]) -> List<(Text, i128)> {
+  rows = rows_under("Saves", text)
+  expect rows.size == 2.pow(costs.unit_count) - 2
+  expect Set.of(rows.map(row => row[0])).size == rows.size
+  expect rows.map(row => cents_in(row[3])).is_sorted()
+
+  var overcharged = List<(Text, i128)>()
+  for row in rows {
+    alone = cost_in(costs, row[0])
+    pays = units_in(row[0]).sum(unit => shares[unit])
+    expect row[1..4].map(cell => cents_in(cell)) == [alone, pays, alone - pays]
+    expect row.has("overcharged") == (pays > alone)
+    if pays > alone { overcharged.push((row[0], pays - alone)) }
+  }
+
+  overcharged
+}
+
+// Returns a share's "Before rounding" cells as a fraction of cents.
+fn exact_in(cells: [Text]) -> (i128, i128) {
+  [sign, fraction, "cent"] =
+    (cells.get(1) else "+ 0/1 cent").words().list() else panic("a fraction has three words")
+  [top, bottom] = fraction.split('/').filter_map(number => number.to_int())
+    else panic("a fraction has two numbers")
+  expect 0 <= top < bottom and top.gcd(bottom) == 1
+  (cents_in(cells[0]) * bottom + if sign == "-" { -top } else { top }, bottom)
+}
+
+test "the printed shares are the nucleolus, add up, and give the printed savings" (sample: Sample) {
+  costs = sample.costs()
+  report = on_nucleolus(sheet_of(costs))
+  rows = rows_under("Share", report.text)
+  expect rows.map(row => row[0]) == names[..costs.unit_count] + ["Whole bill"]
+
+  shares = rows[..costs.unit_count].map(row => cents_in(row[1]))
+  expect shares.sum() == costs.bill() and cents_in(rows[costs.unit_count][1]) == costs.bill()
+
+  exact = nucleolus.solve(costs).split
+  for unit, share in shares {
+    (top, bottom) = exact_in(rows[unit][2..])
+    expect top * exact.parts_per_cent == exact.shares[unit] * bottom
+    expect (share * bottom - top).abs() < bottom
+  }
+
+  expect report.is_satisfying == expect_savings(report.text, costs, shares).is_empty()
+}
+
+test "the printed proof of an overcharge can be checked by hand" (sample: Sample) {
+  costs = sample.costs()
+  text = on_nucleolus(sheet_of(costs)).text
+  rows = rows_under("Counted", text)
+  expect text.starts_with("No split can") == not rows.is_empty()
+  last = rows.last() else return
+
+  var times_counted = List.filled(costs.unit_count, 0), alone: i128 = 0
+  for row in rows[..rows.size - 1] {
+    count = row[2].to_int() else panic("a count is a number")
+    cost = cost_in(costs, row[0])
+    expect count > 0 and cents_in(row[1]) == cost and cents_in(row[3]) == count * cost
+    for unit in units_in(row[0]) { times_counted[unit] += count }
+    alone += count * cost
+  }
+
+  times = times_counted[0]
+  shared = i128(times) * costs.bill()
+  expect times_counted.all(count => count == times) and alone < shared
+  expect last == ["In all", money(alone)]
+
+  how_often = ["once", "twice"].get(times - 1) else "{times} times"
+  expect text.contains(
+    "Every unit is counted {how_often}, so under any split these groups pay "
+      + "{times} x {money(costs.bill())} = {money(shared)}.\nThat's {money(shared - alone)} more "
+  )
+}
+
+type Nudge = Int where -2 <= it <= 2
+
+test "a proposal's report names its faults, and how it differs from the nucleolus" (
+  sample: Sample,
+  nudges: [Nudge; 7],
+  should_add_up: Bool,
+) {
+  costs = sample.costs()
+  best = rounding.to_cents(costs, nucleolus.solve(costs).split).shares
+  var shares = List.filled_by(best.size, unit => best[unit] + nudges[unit])
+  if should_add_up { shares[0] += costs.bill() - shares.sum() }
+
+  text = on_proposal(sheet_of(costs), Split { shares }).text
+  rows = rows_under("Proposed", text)
+  expect rows.map(row => row[0]) == names[..costs.unit_count] + ["In all"]
+  for at, row in rows {
+    (proposed, fair) = if at < best.size {
+      (shares[at], best[at])
+    } else {
+      (shares.sum(), best.sum())
+    }
+
+    expect row[1..].map(cell => cents_in(cell)) == [proposed, fair, proposed - fair]
+  }
+
+  var expected = List<Text>()
+  extra = shares.sum() - costs.bill()
+  if extra > 0 {
+    expected.push("- The shares add up to {money(extra)} more than the bill.")
+  }
+
+  if extra < 0 {
+    expected.push("- The shares add up to {money(-extra)} less than the bill.")
+  }
+
+  overcharged = expect_savings(text, costs, shares)
+  if overcharged.first() is some((label, amount)) {
+    expected.push("- {label} would pay {money(amount)} less alone.")
+  }
+
+  if overcharged.size == 2 { expected.push("- 1 other group is overcharged too.") }
+  if overcharged.size > 2 {
+    expected.push("- {overcharged.size - 1} other groups are overcharged too.")
+  }
+
+  expect text.lines().filter(line => line.starts_with("- ")).join("\n") == expected.join("\n")
+  expect text.starts_with("The proposal passes") == expected.is_empty()
+}

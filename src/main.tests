@@ -208,6 +208,14 @@ test "wrong input is refused, with its file and line" with scenarios {
   })
 }
 
+test "a sheet that isn't UTF-8 is refused" with scenarios {
+  latin1: List<u8> = ['Z', 'o', 0xeb, '=', '1']
+  with_tool(() => {
+    write_file("costs", latin1)
+    expect run_command("costs") == refusal("costs: it isn't UTF-8 text")
+  })
+}
+
 test "a damaged sheet is either refused or split" (position: u16, new_byte: u8?) with scenarios {
   var input = copy harbor
   index = Int(position) % input.size

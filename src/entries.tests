@@ -61,8 +61,22 @@ test "an amount reads back as it was written" (cents: Int) {
 }
 
 test "an amount that could be misread is refused" {
-  amount =
-    each("", "-", "12,50", "0,125", "1.250", "1,2500", ",125", "1e3", "$5", "5.", "1 250", "5=5")
+  amount = each(
+    "",
+    "-",
+    "12,50",
+    "0,125",
+    "1.250",
+    "1,2500",
+    ",125",
+    "1e3",
+    "$5",
+    "5.",
+    "1 250",
+    "5=5",
+    "+5",
+    "--5",
+  )
   expect cents_in(amount) fails Mistake {
     line: 1,
     message: "expected an amount such as 1250 or 1,250.00, but found \"{amount}\"",
@@ -76,6 +90,8 @@ test "other mistakes are named, with their line" {
     ("\u{200b} = 5", "a unit's name is missing"),
     ("Main + = 5", "a unit's name is missing"),
     ("Ma\u{1b}[31min = 5", "the line has a control character in it"),
+    ("Ma\u{9b}31min = 5", "the line has a control character in it"),
+    ("Main\u{202e} = 5", "the line has a control character in it"),
     (
       "Main = 92233720368547758.08",
       "92233720368547758.08 is too large: amounts go up to 92,233,720,368,547,758.07",

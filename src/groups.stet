@@ -35,6 +35,7 @@ pub fn by_size(unit_count: UnitCount) -> List<Group> {
 }
 
 expect by_size(3) == [0b001, 0b010, 0b100, 0b011, 0b101, 0b110, 0b111]
+expect by_size(4)[4..10] == [0b0011, 0b0101, 0b1001, 0b0110, 0b1010, 0b1100]
 expect members(alone(6)) == [6]
 expect members(everyone(3)) == [0, 1, 2]
 expect members(0b101_0010) == [1, 4, 6]

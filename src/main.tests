@@ -66,6 +66,13 @@ test "a unit that's paid has a negative share" with scenarios {
   })
 }
 
+test "a share that's less than a cent below zero keeps its sign" with scenarios {
+  with_tool(() => {
+    printed = run_on("A = 1.01\nB = 0.50\nA + B = 0.50").stdout
+    expect printed.contains("\nB           -0.01             0.00  - 1/2 cent\n")
+  })
+}
+
 fn quarry_proof() -> Text {
   """
     No split can satisfy every group. These groups' costs prove it:

@@ -121,6 +121,12 @@ test "an obstacle may count a group twice" {
   }
 }
 
+test "a cover's counts have no common factor" {
+  optimum = Optimum { amounts: [4, 0, 0, 2, 0, 2, 2], prices: [], denominator: 6 }
+  pairs = [0b011, 0b101, 0b110].map(group => Counted { group, count: 1 })
+  expect cover_of(optimum) == Cover { groups: pairs, times: 2 }
+}
+
 test "an obstacle shows just how much the least happy group is overcharged" (sample: Sample) {
   costs = sample.costs()
   solution = solve(costs)

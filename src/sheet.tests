@@ -6,6 +6,10 @@ test "a unit's name is matched whatever its case, and is kept as its own line ha
     == Sheet { names: ["Main", "Zoë"], costs: Costs { unit_count: 2, alone: [0, 60, 50, 101] } }
 }
 
+test "an accented letter matches in either case, and as one character or two" {
+  expect read("Zoë = 1\nB = 2\n{each("ZOË", "Zoe\u{308}")} + B = 3").names == ["Zoë", "B"]
+}
+
 test "a name that's pasted from a document matches one that looks the same" {
   pasted = each(
     "Second\u{a0}unit",

@@ -61,11 +61,12 @@ fn verdict_on(sheet: Sheet, solution: Solution, cents: Split) -> Text {
   }
 
   if solution.obstacle is some(cover) {
+    // The obstacle rules out the exact shares, and the rounded ones too.
     proof obstacle_stops(sheet.costs, cover, solution.split)
-    proof obstacle_stops(sheet.costs, cover, cents)
+    proof obstacle_stops(sheet.costs, cover, cents)  // They add up to the bill as well.
     text = impossibility(sheet, cover)
       + "\nBefore rounding, these shares make the worst overcharge as small as it can be.\n"
-    prove text[0] == 'N'
+    prove text[0] == 'N'  // No other headline starts like this.
     return text
   }
 
@@ -90,6 +91,8 @@ pub fn on_proposal(sheet: Sheet, proposal: Split) -> Report {
   cents = rounding.to_cents(sheet.costs, solution.split)
   is_satisfying = sheet.costs.satisfies_everyone(proposal)
   verdict = if is_satisfying { passes } else { "The proposal fails:\n" + faults(sheet, proposal) }
+
+  // The two headlines first differ after "The proposal ".
   prove verdict.size > 13 and (verdict[13] == 'p') == is_satisfying
 
   Report {
@@ -154,10 +157,7 @@ fn paragraphs(texts: [Text]) -> Text {
   claim if texts.size > 0 { result.starts_with(texts[0]) }
 
   var joined = ""
-  for at, text in texts {
-    invariant every earlier in texts[..at] { joined.contains(earlier) }
-    invariant if at > 0 { joined.starts_with(texts[0]) } else { joined.is_empty() }
-
+  for text in texts {
     if not joined.is_empty() and not text.is_empty() { joined.add("\n") }
     joined.add(text)
   }

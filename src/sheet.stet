@@ -37,7 +37,6 @@ fn from_lines(lines: [Entry]) -> Sheet {
 
   var alone = List<Cost>.filled(1 << unit_count, 0), line_of = Map<Group, Int>()
   for done, entry in lines {
-    invariant alone.size == 1 << unit_count
     invariant every at in 0..done {
       group_in(lines[at], names) returns found
         and line_of.has(found)

@@ -109,7 +109,7 @@ proof fn alike_unit_pays_no_more(costs: Costs, split: Split, high: Unit, low: Un
     one_unit_is_a_group(costs, high, low)
     transfer_keeps_total(costs.unit_count, high, low)
     transfer_changes_payment(costs.unit_count, high, low, helped)
-    prove is_held_back(costs, split, helped)
+    prove is_held_back(costs, split, helped)  // This is where being the nucleolus comes in.
 
     // The transfer has to hurt a group that's no happier, and yet every group that it hurts is.
     prove hurts_one_no_happier(costs, split, change, helped)

@@ -133,22 +133,36 @@ fn faults(sheet: Sheet, proposal: Split) -> Text {
 fn impossibility(sheet: Sheet, cover: Cover) -> Text {
   proved require figures_show_overcharge(sheet.costs, cover)
   claim result.starts_with(impossible), result.contains(tables.cover(sheet, cover).text())
+  claim result.contains(
+    conclusion(
+      cover.times,
+      sheet.costs.bill(),
+      cover.cost_shared(sheet.costs),
+      cover.cost_alone(sheet.costs),
+    )
+  )
 
   alone = cover.cost_alone(sheet.costs)
   shared = cover.cost_shared(sheet.costs)
-  how_often = match cover.times {
-    1 => "once"
-    2 => "twice"
-    else => "{cover.times} times"
-  }
-
   paragraphs([
     impossible,
     tables.cover(sheet, cover).text(),
-    "Every unit is counted {how_often}, so under any split these groups pay "
-      + "{cover.times} x {money(sheet.costs.bill())} = {money(shared)}.\n"
-      + "That's {money(shared - alone)} more than they'd pay alone, so at least one is overcharged.\n",
+    conclusion(cover.times, sheet.costs.bill(), shared, alone),
   ])
+}
+
+fn conclusion(times: Int, bill: i128, shared: i128, alone: i128) -> Text {
+  proved require shared == times * bill, alone < shared
+
+  how_often = match times {
+    1 => "once"
+    2 => "twice"
+    else => "{times} times"
+  }
+
+  "Every unit is counted {how_often}, so under any split these groups pay "
+    + "{times} x {money(bill)} = {money(shared)}.\n"
+    + "That's {money(shared - alone)} more than they'd pay alone, so at least one is overcharged.\n"
 }
 
 // Puts a blank line between the texts, and leaves out those that are empty.

@@ -99,6 +99,8 @@ pub fn savings(sheet: Sheet, cents: Split) -> Table {
   claim result.rows.size == listed.size
   claim every at, group in listed {
     result.rows[at][0] == sheet.label(group)
+      and result.rows[at][1] == money(sheet.costs.alone[group])
+      and result.rows[at][2] == money(cents.paid_by(group))
       and result.rows[at][3] == money(sheet.costs.savings(cents, group))
       and (result.rows[at][4] == "overcharged") == (saved(sheet.costs, cents, group) < 0)
   }

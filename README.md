@@ -67,17 +67,26 @@ A proposal has a line for each unit, such as `Main = 7,500.00`.
 The exit code is 0 if the printed or proposed split adds up and overcharges no group, 1 if it doesn't, 2 for wrong input, and 3 if the output couldn't be written.
 
 ## What's proved
-The claims are stated in the terms of src/terms.stet.
+The claims are stated in the terms of src/terms.stet. They cover the runs that end without a panic.
 
 **Checked on every call, by checks that are proved right.** The solver itself isn't proved. It hands over evidence, and the command stops with a panic if that doesn't hold up. So any answer that it gives keeps these rules:
 - Before rounding, no other split can help a group without hurting one that's no happier.
 - Units that affect every cost identically get equal shares before rounding.
 - Either the exact shares overcharge no group, or every split overcharges one of the groups that are given as the proof.
+- That proof's figures hold up: every unit is counted just as often as it says, and the groups' counted costs come to less than that many bills. It lists only groups that the exact shares overcharge the most.
 - The rounded shares add up to the bill, and each is less than a cent from the exact share.
 
-**Proved outright:**
-- No other such rounding has a smaller worst overcharge.
-- What a group pays and saves is worked out correctly.
+**Proved outright, given the solver's checked answer:**
+- No other such rounding has a smaller worst overcharge. Of those that are as good, none is nearer to the exact shares. In a tie, the first unit pays an odd cent if it can, then the second, and so on.
+- The shares in the report are that rounding of the nucleolus, each beside its unit's name.
+- The report says that no group pays more than it would alone exactly when that's true of those shares. It says that no split can satisfy every group exactly when that's true, and then shows the checked groups, costs and counts. It only says that every rounding overcharges a group if that's so, and the exact shares overcharge none.
 - A proposal passes exactly when it adds up to the bill and no group pays more than it would alone.
+- The table of savings leaves out no group that could walk away, and has the least happy first. It has what each pays and saves, and marks just those that are overcharged.
+- Once a sheet's lines have been read and its names matched, it's only accepted if every group has exactly one line, whose amount is then its cost. Each share in a proposal likewise comes from its unit's line.
+- Unless the output can't be written, the whole report is printed, and the exit code is 0 or 1 by its verdict. A file that's refused gives 2, and no report.
 
-**Only tested:** that the solver and the rounding always reach an answer (with up to seven units, and costs up to the largest amount), which of several equally safe roundings is chosen, reading the files, the printed text and the exit codes.
+**Only tested:**
+- That the solver and the rounding always reach an answer, with up to seven units and costs up to the largest amount. The rounding is also compared with a plain version.
+- That valid files are accepted, and the steps from a file to its lines: which file is read, its names and amounts, and which names match.
+- How an amount or a group's name is written, and how a table is laid out. So are the other sentences and figures, such as "Before rounding", "Total", "Difference" and a proposal's list of faults. On generated sheets, tests read the printed reports back and check their figures against the costs.
+- That a proof of an overcharge is short, with no more groups than there are units.

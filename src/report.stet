@@ -51,7 +51,7 @@ pub fn on_nucleolus(sheet: Sheet) -> Report {
 fn verdict_on(sheet: Sheet, solution: Solution, cents: Split) -> Text {
   proved require is_solution(sheet.costs, solution),
     is_best_rounding(sheet.costs, solution.split, cents)
-  claim (result == satisfied) == overcharges_nobody(sheet.costs, cents)
+  claim result.starts_with(satisfied) == overcharges_nobody(sheet.costs, cents)
   claim result.starts_with(impossible) == not overcharges_nobody(sheet.costs, solution.split)
   claim if solution.obstacle is some(cover) { result.starts_with(impossibility(sheet, cover)) }
   claim if result.starts_with(unroundable) {

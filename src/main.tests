@@ -1,5 +1,6 @@
 // These tests run the real main on a simulated machine.
 import server/scenarios { CommandResult, run_command, start_command, write_file }
+import ./groups
 
 const harbor: [u8] = embed "../examples/harbor.txt"
 const quarry: [u8] = embed "../examples/quarry.txt"
@@ -139,6 +140,27 @@ test "it says so if only fractions of a cent satisfy every group" with scenarios
     ran = run_on(costs)
     expect ran.exit_code == 1 and ran.stdout.starts_with(verdict)
     expect ran.stdout.contains("\nA + B       1.01  1.02  -0.01  overcharged\n")
+  })
+}
+
+// Six units at 1,000.00 each, with a fee of 100.00 that only some groups are spared. So it's plain
+// that 1,000.00 each would satisfy every group.
+fn six_units() -> Text {
+  spared = ["AC", "BD", "DE", "ACD", "ADF", "BCE", "BEF", "ABCF", "ACEF", "ABCDEF"]
+  var lines = ""
+  for group in groups.by_size(6) {
+    names = groups.members(group).map(unit => "ABCDEF"[unit..unit + 1])
+    fee = if spared.has(names.join("")) { 0 } else { 100 }
+    lines.add("{names.join("+")} = {1000 * names.size + fee}\n")
+  }
+
+  lines
+}
+
+test "no group is overcharged if whole cents can avoid it, though no rounding can" with scenarios {
+  with_tool(() => {
+    ran = run_on(six_units())
+    expect ran.exit_code == 0 and not ran.stdout.contains("  overcharged\n")
   })
 }
 

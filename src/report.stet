@@ -10,7 +10,8 @@ import ./sheet { Sheet }
 import ./tables
 import ./terms {
   AnySplit, adds_up, every_split_overcharges, figures_show_overcharge, is_best_rounding,
-  is_nucleolus, is_solution, overcharges_nobody, overcharges_one_of, rounds, splits_bill,
+  is_nucleolus, is_solution, overcharges_nobody, overcharges_one_of, rounds, satisfies_nearby,
+  splits_bill,
 }
 
 const satisfied = "With these shares, no group pays more than it would alone.\n"
@@ -31,6 +32,10 @@ pub fn on_nucleolus(sheet: Sheet) -> Report {
   spec rounded = rounding.to_cents(sheet.costs, exact)
   claim is_nucleolus(sheet.costs, exact) and is_best_rounding(sheet.costs, exact, rounded)
   claim result.is_satisfying == overcharges_nobody(sheet.costs, rounded)
+  claim every other: Split {
+    if satisfies_nearby(sheet.costs, exact, other) { result.is_satisfying }
+  }
+
   claim result.text.starts_with(verdict_on(sheet, solved, rounded))
   claim result.text.contains(tables.shares(sheet, rounded, exact).text())
   claim result.text.contains(tables.savings(sheet, rounded).text())

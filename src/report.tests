@@ -1,5 +1,6 @@
 // These tests read a report as an accountant would, and check its figures against the costs.
-import ./samples { Sample }
+import random
+import ./samples { Sample, tight_costs }
 
 const names: List<Text> = ["A", "B", "C", "D", "E", "F", "G"]
 
@@ -83,6 +84,17 @@ test "the printed shares are the nucleolus, add up, and give the printed savings
   }
 
   expect report.is_satisfying == expect_savings(report.text, costs, shares).is_empty()
+}
+
+test "if any split in whole cents satisfies every group, the printed one does" {
+  var rng = random.new(each(0..10))
+  for _ in 0..30 {
+    costs = tight_costs(5 + rng.below(3), edit rng)
+    report = on_nucleolus(sheet_of(costs))
+    shares = rows_under("Share", report.text)[..costs.unit_count].map(row => cents_in(row[1]))
+    expect shares.sum() == costs.bill()
+    expect expect_savings(report.text, costs, shares) == [] and report.is_satisfying
+  }
 }
 
 test "the printed proof of an overcharge can be checked by hand" (sample: Sample) {

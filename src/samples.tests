@@ -34,3 +34,20 @@ pub fn Sample.costs(self) -> Costs {
     }
   })
 }
+
+// Costs that some split in whole cents satisfies, but only just. A few groups have nothing to spare
+// under it, and nor have the units outside them, so any rounding is apt to overcharge one.
+pub fn tight_costs(unit_count: UnitCount, edit rng: random.Rng) -> Costs {
+  everyone = groups.everyone(unit_count)
+  var tight: List<Group> = [everyone]
+  for _ in 2..unit_count {
+    group = rng.below(everyone)
+    tight.extend([group, everyone - group])
+  }
+
+  shares = List.filled_by(unit_count, _ => rng.below(1000))
+  costs_by(unit_count, group => {
+    spare = if tight.has(group) { 0 } else { 20 + rng.below(40) }
+    groups.members(group).sum(unit => shares[unit]) + spare
+  })
+}

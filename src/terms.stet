@@ -191,3 +191,18 @@ pub spec fn is_best_rounding(costs: Costs, exact: Split, cents: Split) -> Bool {
     if rounds(costs, exact, other) { is_no_worse(costs, exact, cents, other) }
   }
 }
+
+// Whole cents that add up to the bill and overcharge no group, each less than five cents from the
+// exact share.
+pub spec fn satisfies_nearby(costs: Costs, exact: Split, cents: Split) -> Bool {
+  cents.parts_per_cent == 1
+    and adds_up(costs, cents)
+    and overcharges_nobody(costs, cents)
+    and is_within_five_cents(exact, cents)
+}
+
+pub spec fn is_within_five_cents(exact: Split, cents: Split) -> Bool {
+  cents.shares.size == exact.shares.size and every unit, share in cents.shares {
+    (share - 5) * exact.parts_per_cent < exact.shares[unit] < (share + 5) * exact.parts_per_cent
+  }
+}

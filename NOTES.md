@@ -3,14 +3,14 @@
 ## Open questions
 - **Is seven the most units that can share a bill?** The spec gives the costs of "each combination of up to seven units". The whole bill is the cost of all the units together, so it's taken to be one of those, and an eighth unit is refused.
 - **When every split overcharges somebody, may a single unit be the one?** The spec defines the nucleolus as the split that makes the least happy group as happy as possible, so one unit is a group like any other. Some books first rule out charging a unit more than its own cost, and call this version the prenucleolus. The two are the same whenever some split satisfies every group.
-- **What if the exact shares satisfy every group, but no rounding of them does?** Each share stays within a cent of the nucleolus. If every such rounding overcharges a group, the command takes the one that overcharges least, and says so. It doesn't look further from the nucleolus, though in rare cases a whole-cent split there would satisfy every group. `--test` can confirm one.
+- **If every rounding overcharges a group, may a share move by a cent or more?** The spec promises a split that satisfies every group, and doesn't say how to round. So it's taken that it may, by less than five cents, and the report says so. The alternative is to stay within a cent of the nucleolus, and overcharge a group. If the search finds nothing, as when four units each have to pay 0.505, the command takes the rounding that overcharges least, says so and exits with 1. No groups' costs can prove that case, since the exact shares satisfy them all. No sheet is known where a longer search would help, but none is ruled out.
 
 ## Rules that must always hold
 1. The shares add up to the whole bill, to the cent.
 2. Before rounding, no other split can help a group without hurting one that's no happier. So if some split satisfies every group, this one does.
 3. Units that affect every cost identically get equal shares before rounding.
 4. When I'm told that no split can satisfy every group, the groups that I'm shown prove it.
-5. Rounding moves my share by less than a cent, and overcharges no group if another rounding would avoid that.
+5. My share is less than a cent from the exact one, unless every such rounding overcharges a group. If whole cents that are less than five cents from the exact shares can satisfy every group, the printed ones do.
 6. A proposal passes exactly when it adds up to the bill and no group pays more than it would alone.
 7. No cost is guessed. One that's missing, repeated or unreadable is refused.
 
@@ -22,7 +22,7 @@
 - A cost can be 0, but not negative. A larger group may cost less than a smaller one.
 - A share can be negative, which means that the unit is paid to take part.
 - A group that pays just what it would alone is satisfied.
-- Among roundings with the same worst overcharge, the nearest to the exact shares is taken. In a tie, the first unit pays an odd cent if it can, then the second, and so on.
+- Among roundings with the same worst overcharge, the nearest to the exact shares is taken. In a tie, the first unit pays an odd cent if it can, then the second, and so on. The same goes for the splits that satisfy every group when no rounding does.
 - Groups are listed with the least happy first, and their savings are worked out from the shares in whole cents.
 - A proposal that doesn't add up fails, and its savings are still shown. One that leaves out a unit is wrong input.
 - The groups that prove an overcharge are among those that the exact shares overcharge the most. Each is listed once, with the smallest whole counts that work, and there are no more of them than there are units.

@@ -74,11 +74,12 @@ The claims are stated in the terms of src/terms.stet. They cover the runs that e
 - Units that affect every cost identically get equal shares before rounding.
 - Either the exact shares overcharge no group, or every split overcharges one of the groups that are given as the proof.
 - That proof's figures hold up: every unit is counted just as often as it says, and the groups' counted costs come to less than that many bills. It lists only groups that the exact shares overcharge the most.
-- The rounded shares add up to the bill, and each is less than a cent from the exact share.
+- There's a rounding that adds up to the bill, with each share less than a cent from the exact one.
 
 **Proved outright, given the solver's checked answer:**
 - No other such rounding has a smaller worst overcharge. Of those that are as good, none is nearer to the exact shares. In a tie, the first unit pays an odd cent if it can, then the second, and so on.
-- The shares in the report are that rounding of the nucleolus, each beside its unit's name.
+- If any whole cents that are each less than five cents from the exact shares add up to the bill and satisfy every group, the shares in the report do too.
+- The shares in the report are that best rounding, unless every rounding overcharges a group and such a nearby split doesn't. Then they're the nearest of those splits, and the report says that they've moved further. Each is beside its unit's name.
 - The report says that no group pays more than it would alone exactly when that's true of those shares. It says that no split can satisfy every group exactly when that's true, and then shows the checked groups, costs and counts. It only says that every rounding overcharges a group if that's so, and the exact shares overcharge none.
 - A proposal passes exactly when it adds up to the bill and no group pays more than it would alone.
 - The table of savings leaves out no group that could walk away, and has the least happy first. It has what each pays and saves, and marks just those that are overcharged.
@@ -86,7 +87,8 @@ The claims are stated in the terms of src/terms.stet. They cover the runs that e
 - Unless the output can't be written, the whole report is printed, and the exit code is 0 or 1 by its verdict. A file that's refused gives 2, and no report.
 
 **Only tested:**
-- That the solver and the rounding always reach an answer, with up to seven units and costs up to the largest amount. The rounding is also compared with a plain version.
+- That the solver and the rounding always reach an answer, with up to seven units and costs up to the largest amount. The rounding and the search near it are also compared with plain versions.
+- That five cents is far enough to search, on generated sheets that whole cents only just satisfy.
 - That valid files are accepted, and the steps from a file to its lines: which file is read, its names and amounts, and which names match.
 - How an amount or a group's name is written, and how a table is laid out. So are the other sentences and figures, such as "Before rounding", "Total", "Difference" and a proposal's list of faults. On generated sheets, tests read the printed reports back and check their figures against the costs.
 - That a proof of an overcharge is short, with no more groups than there are units.

@@ -9,9 +9,9 @@ part lemmas/covers
 import ./costs { Costs, Split }
 import ./groups { Group }
 import ./terms {
-  AnySplit, Change, are_most_overcharged, cost_in_all, cost_of, every_split_overcharges,
+  AnySplit, Change, adds_up, are_most_overcharged, cost_in_all, cost_of, every_split_overcharges,
   figures_show_overcharge, helps, hurts_one_no_happier, is_cover, is_held_back, is_in, is_nucleolus,
-  overcharges_one_of, paid, saved, splits_bill, whole,
+  overcharges_nobody, overcharges_one_of, paid, saved, splits_bill, whole,
 }
 
 pub data Counted { group: Group, count: Int }

@@ -158,9 +158,28 @@ fn six_units() -> Text {
 }
 
 test "no group is overcharged if whole cents can avoid it, though no rounding can" with scenarios {
+  expected = """
+    With these shares, no group pays more than it would alone.
+    Every rounding of the exact shares overcharges a group, so these have moved a little further.
+
+    Unit           Share  Before rounding
+    A             949.99           950.00
+    B             983.33           983.33  + 1/3 cent
+    C           1,033.34         1,033.33  + 1/3 cent
+    D           1,016.67         1,016.66  + 2/3 cent
+    E             983.33           983.33  + 1/3 cent
+    F           1,033.34         1,033.33  + 1/3 cent
+    Whole bill  6,000.00
+    """
   with_tool(() => {
     ran = run_on(six_units())
     expect ran.exit_code == 0 and not ran.stdout.contains("  overcharged\n")
+    expect ran.stdout.starts_with(expected)
+
+    // A proposal is set beside those same shares.
+    write_file("proposal", "A=1000\nB=1000\nC=1000\nD=1000\nE=1000\nF=1000")
+    tested = run_command("costs --test proposal")
+    expect tested.exit_code == 0 and tested.stdout.contains("\nA       1,000.00     949.99 ")
   })
 }
 

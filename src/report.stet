@@ -1,17 +1,15 @@
 // What the command prints. The verdict comes first, since the table of groups can have 126 rows.
-part lemmas/report
-
 import ./costs { Costs, Split }
 import ./covers { Cover }
 import ./entries { money }
 import ./nucleolus { Solution }
+import ./payable
 import ./rounding
 import ./sheet { Sheet }
 import ./tables
 import ./terms {
-  AnySplit, adds_up, every_split_overcharges, figures_show_overcharge, is_best_rounding,
-  is_nucleolus, is_solution, overcharges_nobody, overcharges_one_of, rounds, satisfies_nearby,
-  splits_bill,
+  adds_up, every_rounding_overcharges, figures_show_overcharge, is_best_to_pay, is_nucleolus,
+  is_solution, overcharges_nobody, rounds, satisfies_nearby,
 }
 
 const satisfied = "With these shares, no group pays more than it would alone.\n"
@@ -19,6 +17,9 @@ const impossible = "No split can satisfy every group. These groups' costs prove 
 
 const unroundable =
   "The exact shares satisfy every group, but every way of rounding them to cents overcharges one.\n"
+
+const moved_further =
+  "Every rounding of the exact shares overcharges a group, so these have moved a little further.\n"
 
 const passes =
   "The proposal passes: it adds up to the bill, and no group pays more than it would alone.\n"
@@ -29,19 +30,19 @@ pub data Report { text: Text, is_satisfying: Bool }
 pub fn on_nucleolus(sheet: Sheet) -> Report {
   spec solved = nucleolus.solve(sheet.costs)
   spec exact = solved.split
-  spec rounded = rounding.to_cents(sheet.costs, exact)
-  claim is_nucleolus(sheet.costs, exact) and is_best_rounding(sheet.costs, exact, rounded)
-  claim result.is_satisfying == overcharges_nobody(sheet.costs, rounded)
+  spec to_pay = payable.shares(sheet.costs, solved)
+  claim is_nucleolus(sheet.costs, exact) and is_best_to_pay(sheet.costs, exact, to_pay)
+  claim result.is_satisfying == overcharges_nobody(sheet.costs, to_pay)
   claim every other: Split {
     if satisfies_nearby(sheet.costs, exact, other) { result.is_satisfying }
   }
 
-  claim result.text.starts_with(verdict_on(sheet, solved, rounded))
-  claim result.text.contains(tables.shares(sheet, rounded, exact).text())
-  claim result.text.contains(tables.savings(sheet, rounded).text())
+  claim result.text.starts_with(verdict_on(sheet, solved, to_pay))
+  claim result.text.contains(tables.shares(sheet, to_pay, exact).text())
+  claim result.text.contains(tables.savings(sheet, to_pay).text())
 
   solution = nucleolus.solve(sheet.costs)
-  cents = rounding.to_cents(sheet.costs, solution.split)
+  cents = payable.shares(sheet.costs, solution)
   Report {
     text: paragraphs([
       verdict_on(sheet, solution, cents),
@@ -52,27 +53,32 @@ pub fn on_nucleolus(sheet: Sheet) -> Report {
   }
 }
 
-// Says whether the rounded shares satisfy every group, and if they don't, why not.
+// Says whether the shares in cents satisfy every group, and if they don't, why not.
 fn verdict_on(sheet: Sheet, solution: Solution, cents: Split) -> Text {
   proved require is_solution(sheet.costs, solution),
-    is_best_rounding(sheet.costs, solution.split, cents)
+    is_best_to_pay(sheet.costs, solution.split, cents)
   claim result.starts_with(satisfied) == overcharges_nobody(sheet.costs, cents)
   claim result.starts_with(impossible) == not overcharges_nobody(sheet.costs, solution.split)
   claim if solution.obstacle is some(cover) { result.starts_with(impossibility(sheet, cover)) }
   claim if result.starts_with(unroundable) {
-    overcharges_nobody(sheet.costs, solution.split) and every other: Split {
-      if rounds(sheet.costs, solution.split, other) { not overcharges_nobody(sheet.costs, other) }
-    }
+    overcharges_nobody(sheet.costs, solution.split)
+      and every_rounding_overcharges(sheet.costs, solution.split)
   }
 
+  claim (result == satisfied + moved_further) == not rounds(sheet.costs, solution.split, cents)
+
   if solution.obstacle is some(cover) {
-    // The obstacle rules out the exact shares, and the rounded ones too.
-    proof obstacle_stops(sheet.costs, cover, solution.split)
-    proof obstacle_stops(sheet.costs, cover, cents)  // They add up to the bill as well.
+    // The obstacle rules out the exact shares, and those in cents too.
+    proof covers.obstacle_stops(sheet.costs, cover, solution.split)
+    proof covers.obstacle_stops(sheet.costs, cover, cents)  // They add up to the bill as well.
     text = impossibility(sheet, cover)
       + "\nBefore rounding, these shares make the worst overcharge as small as it can be.\n"
     prove text[0] == 'N'  // No other headline starts like this.
     return text
+  }
+
+  if not rounding.is_rounding(sheet.costs, solution.split, cents) {
+    return satisfied + moved_further
   }
 
   worst = sheet.costs.worst_overcharge(cents)
@@ -84,16 +90,16 @@ fn verdict_on(sheet: Sheet, solution: Solution, cents: Split) -> Text {
 pub fn on_proposal(sheet: Sheet, proposal: Split) -> Report {
   require proposal.shares.size == sheet.costs.unit_count, proposal.parts_per_cent == 1
   spec solved = nucleolus.solve(sheet.costs)
-  spec rounded = rounding.to_cents(sheet.costs, solved.split)
+  spec to_pay = payable.shares(sheet.costs, solved)
   claim result.is_satisfying
     == (adds_up(sheet.costs, proposal) and overcharges_nobody(sheet.costs, proposal))
   claim result.text.starts_with(passes) == result.is_satisfying
   claim result.text.contains(tables.savings(sheet, proposal).text())
-  claim result.text.contains(tables.comparison(sheet, proposal, rounded).text())
+  claim result.text.contains(tables.comparison(sheet, proposal, to_pay).text())
   claim if solved.obstacle is some(cover) { result.text.contains(impossibility(sheet, cover)) }
 
   solution = nucleolus.solve(sheet.costs)
-  cents = rounding.to_cents(sheet.costs, solution.split)
+  cents = payable.shares(sheet.costs, solution)
   is_satisfying = sheet.costs.satisfies_everyone(proposal)
   verdict = if is_satisfying { passes } else { "The proposal fails:\n" + faults(sheet, proposal) }
 

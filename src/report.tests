@@ -77,10 +77,11 @@ test "the printed shares are the nucleolus, add up, and give the printed savings
   expect shares.sum() == costs.bill() and cents_in(rows[costs.unit_count][1]) == costs.bill()
 
   exact = nucleolus.solve(costs).split
+  reach = if report.text.contains(moved_further) { 5 } else { 1 }
   for unit, share in shares {
     (top, bottom) = exact_in(rows[unit][2..])
     expect top * exact.parts_per_cent == exact.shares[unit] * bottom
-    expect (share * bottom - top).abs() < bottom
+    expect (share * bottom - top).abs() < reach * bottom
   }
 
   expect report.is_satisfying == expect_savings(report.text, costs, shares).is_empty()
@@ -133,7 +134,7 @@ test "a proposal's report names its faults, and how it differs from the nucleolu
   should_add_up: Bool,
 ) {
   costs = sample.costs()
-  best = rounding.to_cents(costs, nucleolus.solve(costs).split).shares
+  best = payable.shares(costs, nucleolus.solve(costs)).shares
   var shares = List.filled_by(best.size, unit => best[unit] + nudges[unit])
   if should_add_up { shares[0] += costs.bill() - shares.sum() }
 

@@ -53,7 +53,7 @@ fn round_up_only(exact: Split, raised: Group) -> Split {
   }
 }
 
-fn is_rounding(costs: Costs, exact: Split, cents: Split) -> Bool {
+pub fn is_rounding(costs: Costs, exact: Split, cents: Split) -> Bool {
   require exact.shares.size == costs.unit_count,
     cents.shares.size == costs.unit_count,
     cents.parts_per_cent == 1
@@ -71,7 +71,8 @@ fn moved_by(exact: Split, cents: Split, unit: Int) -> i128 {
   (cents.shares[unit] * exact.parts_per_cent - exact.shares[unit]).abs()
 }
 
-fn distance(exact: Split, cents: Split) -> i128 {
+// Returns how far the shares were moved in all, in the exact split's parts.
+pub fn distance(exact: Split, cents: Split) -> i128 {
   claim result == moved_in_all(exact, cents)
 
   var total: i128 = 0

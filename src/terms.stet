@@ -162,9 +162,12 @@ pub spec fn overcharges_no_more(costs: Costs, split: Split, other: Split) -> Boo
 
 // How far rounding moved the shares in all, in the exact split's parts.
 pub spec fn moved_in_all(exact: Split, cents: Split) -> Int {
-  range_list(0, exact.shares.size).sum(
-    unit => ((cents.shares.get(unit) else 0) * exact.parts_per_cent - exact.shares[unit]).abs()
-  )
+  range_list(0, exact.shares.size)
+    .sum(unit => gap((cents.shares.get(unit) else 0) * exact.parts_per_cent, exact.shares[unit]))
+}
+
+spec fn gap(a: Int, b: Int) -> Int {
+  if a < b { b - a } else { a - b }
 }
 
 // A unit only pays less than in `other` if an earlier one pays more.
@@ -205,4 +208,32 @@ pub spec fn is_within_five_cents(exact: Split, cents: Split) -> Bool {
   cents.shares.size == exact.shares.size and every unit, share in cents.shares {
     (share - 5) * exact.parts_per_cent < exact.shares[unit] < (share + 5) * exact.parts_per_cent
   }
+}
+
+pub spec fn every_rounding_overcharges(costs: Costs, exact: Split) -> Bool {
+  every other: Split {
+    if rounds(costs, exact, other) { not overcharges_nobody(costs, other) }
+  }
+}
+
+// Of the nearby splits that satisfy every group, none is nearer. In a tie, the earlier units pay.
+pub spec fn is_nearest_satisfying(costs: Costs, exact: Split, cents: Split) -> Bool {
+  satisfies_nearby(costs, exact, cents) and every other: Split {
+    if satisfies_nearby(costs, exact, other) {
+      moved_in_all(exact, cents) < moved_in_all(exact, other)
+        or (moved_in_all(exact, cents) == moved_in_all(exact, other)
+          and earlier_units_pay(cents, other))
+    }
+  }
+}
+
+// The best rounding, unless every rounding overcharges a group and some nearby split doesn't.
+pub spec fn is_best_to_pay(costs: Costs, exact: Split, cents: Split) -> Bool {
+  if not rounds(costs, exact, cents) {
+    return every_rounding_overcharges(costs, exact) and is_nearest_satisfying(costs, exact, cents)
+  }
+
+  is_best_rounding(costs, exact, cents)
+    and (overcharges_nobody(costs, cents)
+      or every other: Split { not satisfies_nearby(costs, exact, other) })
 }

@@ -58,6 +58,15 @@ test "every missing cost is listed" {
   }
 }
 
+test "a cost that an editor shows below a comment isn't taken to be part of it" {
+  text = each(
+    "A = 5\n# The others\rB = 3\rA + B = 7\r",
+    "A = 5\nB = 3\nA + B = 7\n# A new quote\u{2028}A + B = 6\n",
+  )
+
+  expect read(text) fails Mistake { .. }
+}
+
 test "a sheet needs a unit" {
   expect read(each("", "A + B = 1")) fails Mistake {
     line: none,

@@ -13,6 +13,44 @@ test "any kind of space can follow a comment's #, or come between a name's words
     == [Entry { line: 2, names: ["Second unit"], cents: 500 }]
 }
 
+// Every way in which Unicode lets a line end.
+table LineEnd         | written: Str {
+  lf                  | "\n"
+  cr_lf               | "\r\n"
+  cr                  | "\r"
+  vertical_tab        | "\u{b}"
+  form_feed           | "\u{c}"
+  next_line           | "\u{85}"
+  line_separator      | "\u{2028}"
+  paragraph_separator | "\u{2029}"
+}
+
+type LineKind = blank | comment | cost
+
+test "however the lines end, each cost that's shown is read, or the file is refused" {
+  lines = List.filled_by(3, _ => (each(LineKind.all), each(LineEnd.all)))
+  var text = "", shown = List<Int>()
+  for at, (kind, end) in lines {
+    match kind {
+      :blank => {}
+      :comment => text.add("# A = 1")
+      :cost => {
+        text.add("A = {at}")
+        shown.push(100 * at)
+      }
+    }
+
+    text.add(end.written)
+  }
+
+  found = read(text) catch _ {
+    expect lines.any(line => line.1 is not :lf | :cr_lf)
+    return
+  }
+
+  expect found.map(entry => entry.cents) == shown
+}
+
 expect cents_in("1,234,567.8") == 123_456_780
 expect cents_in("1234567") == 123_456_700
 expect cents_in("-1,000.05") == -100_005

@@ -18,7 +18,8 @@
 - The units are the names that have a line of their own, in the order of those lines.
 - Names match whatever their case, and whatever kind or number of spaces is between their words. Invisible characters, such as a soft hyphen or a zero-width space, don't count. Names can't contain `+`, `=` or a control character.
 - Any kind of space can follow a comment's `#`. With none, it starts a name, as in `#2`.
-- Files are UTF-8. An amount has at most two decimal places and no currency sign, and any commas have to separate thousands. The largest is 92,233,720,368,547,758.07.
+- Files are UTF-8, and lines end with LF or CR LF. Any other line break in the middle of a line is refused, even in a comment.
+- An amount has at most two decimal places and no currency sign, and any commas have to separate thousands. The largest is 92,233,720,368,547,758.07.
 - A cost can be 0, but not negative. A larger group may cost less than a smaller one.
 - A share can be negative, which means that the unit is paid to take part.
 - A group that pays just what it would alone is satisfied.

@@ -15,12 +15,25 @@ pub fn read(text: Str) -> List<Entry> {
   for index, written in text.lines() {
     line = unicode.trim(written)
 
+    // An editor may show this as several lines, so a comment could hide the costs below it.
+    if line.chars.any(char => is_line_break(char)) {
+      fail Mistake {
+        line: index + 1,
+        message: "the line has an unusual line break in it: end each line with LF or CR LF",
+      }
+    }
+
     // A comment needs its space, so that a unit called #2 isn't silently left out.
     if line.is_empty() or unicode.words(line)[0] == "#" { continue }
     entries.push(read_entry(line.replace("\t", " "), index + 1))
   }
 
   entries
+}
+
+// Unicode's line breaks, apart from LF.
+fn is_line_break(char: Char) -> Bool {
+  char is '\r' | '\u{b}' | '\u{c}' | '\u{85}' | '\u{2028}' | '\u{2029}'
 }
 
 fn read_entry(text: Str, line: Int) -> Entry {

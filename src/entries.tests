@@ -129,6 +129,10 @@ test "other mistakes are named, with their line" {
     ("Main + = 5", "a unit's name is missing"),
     ("Ma\u{1b}[31min = 5", "the line has a control character in it"),
     ("Ma\u{9b}31min = 5", "the line has a control character in it"),
+    (
+      "# Costs\rMain = 5",
+      "the line has an unusual line break in it: end each line with LF or CR LF",
+    ),
     ("Main\u{202e} = 5", "the line has a control character in it"),
     (
       "Main = 92233720368547758.08",

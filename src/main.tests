@@ -256,6 +256,15 @@ test "wrong input is refused, with its file and line" with scenarios {
   })
 }
 
+test "a second proposal is refused, so that it can't pass for the first" with scenarios {
+  with_tool(() => {
+    write_file("unfair", "Main = 15000\nSecond = 0\nStunts = 0")
+    write_file("fair", "Main = 7000\nSecond = 4500\nStunts = 3500")
+    expect run_command("harbor --test unfair --test fair")
+      == refusal("--test was given twice (see --help)")
+  })
+}
+
 test "a sheet that isn't UTF-8 is refused" with scenarios {
   latin1: List<u8> = ['Z', 'o', 0xeb, '=', '1']
   with_tool(() => {

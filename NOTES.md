@@ -25,6 +25,7 @@
 - A group that pays just what it would alone is satisfied.
 - Among roundings with the same worst overcharge, the nearest to the exact shares is taken. In a tie, the first unit pays an odd cent if it can, then the second, and so on. The same goes for the splits that satisfy every group when no rounding does.
 - Groups are listed with the least happy first, and their savings are worked out from the shares in whole cents.
+- A run tests one proposal, so a second `--test` is refused.
 - A proposal that doesn't add up fails, and its savings are still shown. One that leaves out a unit is wrong input.
 - The groups that prove an overcharge are among those that the exact shares overcharge the most. Each is listed once, with the smallest whole counts that work, and there are no more of them than there are units.
 - The groups that prove an overcharge needn't overlap, as when the bill is more than the units' own costs put together.

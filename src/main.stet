@@ -54,7 +54,7 @@ fn main() -> u8 {
 
   claim if run failed _ { result == 2 and io.with_stdout never called }
 
-  options = cli.read<Options>("split-bill") catch e { return cli.report(e) }
+  options = cli.read<Options>("split-bill", reject_repeats: true) catch e { return cli.report(e) }
   answer = run(options) catch bad {
     io.print_error("split-bill: {bad.message}")
     return 2

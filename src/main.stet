@@ -28,12 +28,12 @@ fn load<T: Owned>(file: cli.File, parse: fn(Str) -> T fails Mistake) -> T {
 
 fn run(options: Options) -> Report {
   claim if succeeds and options.proposal is none {
-    any sheet.read(_) returned entered { result == report.on_nucleolus(entered) }
+    any sheet.from_lines(_) returned entered { result == report.on_nucleolus(entered) }
   }
 
   claim if succeeds and options.proposal is not none {
-    any sheet.Sheet.read_proposal(entered, _) returned proposal {
-      result == report.on_proposal(entered, proposal)
+    any sheet.Sheet.proposal_in(entered, _) returned proposal {
+      sheet.from_lines returned entered and result == report.on_proposal(entered, proposal)
     }
   }
 
@@ -43,6 +43,10 @@ fn run(options: Options) -> Report {
 }
 
 fn main() -> u8 {
+  // The command line is always read, and if it's accepted, it's acted on just as it was given.
+  claim cli.read<Options> called
+  claim after cli.read<Options>(_) returned options { run(options) called }
+
   // Unless output is lost, the whole report is printed, and the exit code is its verdict.
   claim every run(_) returned answer {
     if io.with_stdout failed _ {

@@ -65,6 +65,11 @@ fn verdict_on(sheet: Sheet, solution: Solution, cents: Split) -> Text {
       and every_rounding_overcharges(sheet.costs, solution.split)
   }
 
+  claim if overcharges_nobody(sheet.costs, solution.split)
+      and not overcharges_nobody(sheet.costs, cents) {
+    result.starts_with(unroundable)
+  }
+
   claim (result == satisfied + moved_further) == not rounds(sheet.costs, solution.split, cents)
 
   if solution.obstacle is some(cover) {

@@ -6,7 +6,7 @@ part lemmas/payable
 
 import ./costs { Costs, Split }
 import ./covers
-import ./groups { Group, Unit, UnitCount }
+import ./groups { Group }
 import ./nucleolus { Solution }
 import ./rounding
 import ./terms {
@@ -64,7 +64,6 @@ fn satisfying_splits(costs: Costs, exact: Split, first: Split) -> List<Split> {
   highest = (exact.shares[unit] - 1).floor_div(exact.parts_per_cent) + reach
   var found = List<Split>()
   for share in lowest..highest + 1 {
-    invariant every cents in found { satisfies_nearby(costs, exact, cents) }
     invariant every cents: Split {
       if satisfies_nearby(costs, exact, cents)
           and begins_with(cents, first)

@@ -12,15 +12,6 @@ spec fn starts_nearby(exact: Split, first: Split) -> Bool {
   }
 }
 
-proof fn is_in_or_outside(unit_count: UnitCount, group: Group, unit: Unit) {
-  require group < 1 << unit_count
-  claim if unit < unit_count {
-    is_in((1 << unit_count) - 1 - group, unit) != is_in(group, unit)
-  } else {
-    not is_in(group, unit)
-  }
-}
-
 // The first shares settle what a group of those units pays, and so what all the others pay.
 proof fn first_shares_decide(costs: Costs, first: Split, cents: Split, group: Group) {
   require cents.shares.size == costs.unit_count, begins_with(cents, first)
@@ -28,9 +19,7 @@ proof fn first_shares_decide(costs: Costs, first: Split, cents: Split, group: Gr
   claim paid(cents.shares, group) == paid(first.shares, group)
   claim paid(cents.shares, whole(costs) - group) == cents.shares.sum() - paid(cents.shares, group)
 
-  prove every unit in first.shares.size..costs.unit_count { not is_in(group, unit) } by {
-    is_in_or_outside(first.shares.size, group, unit)
-  }
+  prove every unit in first.shares.size..costs.unit_count { not is_in(group, unit) }
 
   prove paid(cents.shares, group) == paid(first.shares, group) by {
     sum_join(
@@ -38,13 +27,6 @@ proof fn first_shares_decide(costs: Costs, first: Split, cents: Split, group: Gr
       range_list(first.shares.size, costs.unit_count),
       unit => if is_in(group, unit) { cents.shares.get(unit) else 0 } else { 0 },
     )
-    cases first.shares.size
-  }
-
-  prove every unit in 0..costs.unit_count {
-    is_in(whole(costs) - group, unit) != is_in(group, unit)
-  } by {
-    is_in_or_outside(costs.unit_count, group, unit)
   }
 }
 

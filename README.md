@@ -64,7 +64,7 @@ A proposal has a line for each unit, such as `Main = 7,500.00`.
     In all  15,000.00  15,000.00        0.00
     ...
 
-The exit code is 0 if the printed or proposed split adds up and overcharges no group, 1 if it doesn't, 2 for wrong input, and 3 if the output couldn't be written.
+The exit code is 0 if the printed or proposed split adds up and overcharges no group, 1 if it doesn't, 2 for wrong input, and 3 if the output couldn't be written. A closed pipe, as with `| head`, ends it quietly, and a shell shows 141.
 
 ## What's proved
 The claims are stated in the terms of src/terms.stet. They cover the runs that end without a panic.

@@ -23,6 +23,12 @@ test "a bill that's more than the units' own costs is still split" {
   expect find(Costs { unit_count: 2, alone: [0, 10, 20, 40] }) == Split { shares: [15, 25] }
 }
 
+// This is an open question in NOTES.md.
+test "a unit can be charged more than its own cost, if that eases the worst overcharge" {
+  expect find(Costs { unit_count: 3, alone: [0, 100, 1000, 1100, 1000, 1100, 1000, 1500] })
+    == Split { shares: [300, 600, 600] }
+}
+
 // The Talmud divides an estate among debts. Aumann and Maschler (1985) showed that its rule is the
 // nucleolus, if a group costs its debts or the whole estate, whichever is less.
 fn estate_costs(estate: Int, debts: [Int]) -> Costs {

@@ -79,7 +79,7 @@ The claims are stated in the terms of src/terms.stet. They cover the runs that e
 **Proved outright, given the solver's checked answer:**
 - No other such rounding has a smaller worst overcharge. Of those that are as good, none is nearer to the exact shares. In a tie, the first unit pays an odd cent if it can, then the second, and so on.
 - If any whole cents that are each less than five cents from the exact shares add up to the bill and satisfy every group, the shares in the report do too.
-- The shares in the report are that best rounding, unless every rounding overcharges a group and such a nearby split doesn't. Then they're the nearest of those splits, and the report says that they've moved further. Each is beside its unit's name.
+- The shares in the report are that best rounding, unless every rounding overcharges a group and such a nearby split doesn't. Then they're the nearest of those splits, and the report says that they've moved further. Either way they add up to the bill, and each is beside its unit's name.
 - The report says that no group pays more than it would alone exactly when that's true of those shares. It says that no split can satisfy every group exactly when that's true, and then shows the checked groups, costs and counts. If the exact shares overcharge no group and the printed ones do, it says that every rounding overcharges one, and it only says that if it's so.
 - A proposal passes exactly when it adds up to the bill and no group pays more than it would alone.
 - The table of savings leaves out no group that could walk away, and has the least happy first. It has what each pays and saves, and marks just those that are overcharged.

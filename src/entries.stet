@@ -13,22 +13,35 @@ pub fn Entry.mistake(self, message: Str) -> Mistake { Mistake { message, line: @
 pub fn read(text: Str) -> List<Entry> {
   var entries = List<Entry>()
   for index, written in text.lines() {
-    line = unicode.trim(written)
-
-    // An editor may show this as several lines, so a comment could hide the costs below it.
-    if line.chars.any(char => is_line_break(char)) {
-      fail Mistake {
-        line: index + 1,
-        message: "the line has an unusual line break in it: end each line with LF or CR LF",
-      }
-    }
-
-    // A comment needs its space, so that a unit called #2 isn't silently left out.
-    if line.is_empty() or unicode.words(line)[0] == "#" { continue }
-    entries.push(read_entry(line.replace("\t", " "), index + 1))
+    line = index + 1
+    if content_of(written, line) is some(content) { entries.push(read_entry(content, line)) }
   }
 
   entries
+}
+
+// Returns what a line says, or none if it's blank or a comment.
+pub fn content_of(written: Str, line: Int) -> Text? {
+  trimmed = unicode.trim(written)
+
+  // An editor may show this as several lines, so a comment could hide the costs below it.
+  if trimmed.chars.any(char => is_line_break(char)) {
+    fail Mistake {
+      line,
+      message: "the line has an unusual line break in it: end each line with LF or CR LF",
+    }
+  }
+
+  // A comment needs its space, so that a unit called #2 isn't silently left out.
+  if trimmed.is_empty() or unicode.words(trimmed)[0] == "#" { return none }
+
+  // Names are printed, so they mustn't be able to control the terminal.
+  content = trimmed.replace("\t", " ")
+  if content.chars.any(char => char.is_unsafe_to_print()) {
+    fail Mistake { line, message: "the line has a control character in it" }
+  }
+
+  content
 }
 
 // Unicode's line breaks, apart from LF.
@@ -37,22 +50,26 @@ fn is_line_break(char: Char) -> Bool {
 }
 
 fn read_entry(text: Str, line: Int) -> Entry {
-  // Names are printed, so they mustn't be able to control the terminal.
-  if text.chars.any(char => char.is_unsafe_to_print()) {
-    fail Mistake { line, message: "the line has a control character in it" }
-  }
-
   (before, some(after)) = text.cut('=') else fail Mistake {
     line,
     message: "expected units and an amount, as in Main + Stunts = 1,250.00",
   }
 
-  names = before.split('+').map(name => single_spaced(name))
+  Entry { line, names: read_names(before, line), cents: read_amount(unicode.trim(after), line) }
+}
+
+// Reads units' names, such as `Main + Stunts`.
+pub fn read_names(text: Str, line: Int?) -> List<Text> {
+  names = text.split('+').map(name => single_spaced(name))
   if names.any(name => name_key(name).is_empty()) {
     fail Mistake { line, message: "a unit's name is missing" }
   }
 
-  amount = unicode.trim(after)
+  names
+}
+
+// Reads an amount, in cents.
+pub fn read_amount(amount: Str, line: Int) -> Int {
   if not is_amount(amount) {
     fail Mistake {
       line,
@@ -60,12 +77,10 @@ fn read_entry(text: Str, line: Int) -> Entry {
     }
   }
 
-  cents = decimal.read(amount.replace(",", ""), 2) else fail Mistake {
+  decimal.read(amount.replace(",", ""), 2) else fail Mistake {
     line,
     message: "{amount} is too large: amounts go up to {money(Int.max_value())}",
   }
-
-  Entry { line, names, cents }
 }
 
 // Two names are the same unit's if they have the same key. Text that's pasted from a document can
@@ -75,7 +90,7 @@ pub fn name_key(name: Str) -> Text {
   unicode.name_key(single_spaced(visible))
 }
 
-fn single_spaced(text: Str) -> Text { unicode.words(text).join(" ") }
+pub fn single_spaced(text: Str) -> Text { unicode.words(text).join(" ") }
 
 // Commas have to separate thousands, so that 12,50 or 0,125 is refused and isn't misread.
 fn is_amount(text: Str) -> Bool {

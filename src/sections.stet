@@ -1,0 +1,96 @@
+// The lines that a plan is written in, gathered under their items' headings.
+import unicode
+import ./costs { Cost }
+import ./entries { Mistake }
+import ./hiring { Offer, PieceSize, max_quantity }
+
+pub type Need = Int where 0 <= it <= max_quantity
+
+// A line such as `100 for 900.00`.
+pub data OfferLine { line: Int, offer: Offer }
+
+// A line such as `Main = 180 180`.
+pub data NeedLine { line: Int, name: Text, by_day: List<Need> }
+
+// A heading such as `[Security] shared`, and the lines below it.
+pub data Section {
+  line: Int,
+  name: Text,
+  is_shared: Bool,
+  offers: List<OfferLine> = [],
+  needs: List<NeedLine> = [],
+}
+
+pub fn read(text: Str) -> List<Section> {
+  var sections = List<Section>()
+  for index, written in text.lines() {
+    line = index + 1
+    content = entries.content_of(written, line) else continue
+
+    // A unit's name may start with a bracket too.
+    if content.starts_with("[") and not content.has('=') {
+      sections.push(read_heading(content, line))
+      continue
+    }
+
+    edit section = sections.last()
+      else fail Mistake { line, message: "expected an item first, as in [Power]" }
+
+    if content.cut('=') is (name, some(needs)) {
+      section.needs.push(read_needs(name, needs, line))
+    } else {
+      section.offers.push(read_offer(content, line))
+    }
+  }
+
+  sections
+}
+
+fn read_heading(text: Str, line: Int) -> Section {
+  (inside, after) = text.trim_prefix("[").cut_last(']')
+  is_shared = match after.map(mark => unicode.trim(mark)) {
+    some("") => false
+    some("shared") => true
+    else => fail Mistake { line, message: "expected an item, as in [Power] or [Security] shared" }
+  }
+
+  name = entries.single_spaced(inside)
+  if entries.name_key(name).is_empty() {
+    fail Mistake { line, message: "an item's name is missing" }
+  }
+
+  Section { line, name, is_shared }
+}
+
+fn read_offer(text: Str, line: Int) -> OfferLine {
+  [number, "for", amount] = unicode.words(text) else fail Mistake {
+    line,
+    message: "expected an offer, as in 100 for 900.00, or a unit's needs, as in Main = 180 180",
+  }
+
+  size = read_quantity(number, "size", 1, line)
+  price = Cost.of(entries.read_amount(amount, line))
+    else fail Mistake { line, message: "a price can't be negative" }
+
+  OfferLine { line, offer: Offer { size, price } }
+}
+
+fn read_needs(unit: Str, needs: Str, line: Int) -> NeedLine {
+  [name] = entries.read_names(unit, line)
+    else fail Mistake { line, message: "a plan has one unit on each line" }
+
+  by_day = unicode.words(needs).map(number => read_quantity(number, "need", 0, line))
+  if by_day.is_empty() {
+    fail Mistake { line, message: "expected a need for each day, as in Main = 180 180" }
+  }
+
+  NeedLine { line, name, by_day }
+}
+
+fn read_quantity(text: Str, noun: Str, least: Need, line: Int) -> Need {
+  if text.parse_digits(10) is some(number) and least <= number <= max_quantity { return number }
+  fail Mistake {
+    line,
+    message: "expected a {noun} from {least} to {max_quantity}, with no commas, but found \"{text}\"",
+  }
+}

@@ -1,0 +1,77 @@
+test "each line goes to the item above it" {
+  text = "\u{feff}# Rates\r\n[ Hair +\tMakeup ]\r\nSecond \u{a0}unit=0\t10000\u{a0}007\n\n"
+    + "  10000\tfor  1,800.5\n# [Water]\n1 for 0\n[Security]  shared\n#2 = 3"
+  expect read(text) == [
+    Section {
+      line: 2,
+      name: "Hair + Makeup",
+      is_shared: false,
+      offers: [
+        OfferLine { line: 5, offer: Offer { size: 10_000, price: 180_050 } },
+        OfferLine { line: 7, offer: Offer { size: 1, price: 0 } },
+      ],
+      needs: [NeedLine { line: 3, name: "Second unit", by_day: [0, 10_000, 7] }],
+    },
+    Section {
+      line: 8,
+      name: "Security",
+      is_shared: true,
+      needs: [NeedLine { line: 9, name: "#2", by_day: [3] }],
+    },
+  ]
+}
+
+test "a name can have brackets in it, or look like another kind of line" {
+  [section] = read("[Lens [wide] shared]\n[B] = 1\n1 for 2 = 3") else panic("there's one heading")
+  expect section.name == "Lens [wide] shared" and not section.is_shared
+  expect section.needs.map(need => need.name) == ["[B]", "1 for 2"]
+}
+
+test "a line before the first item is refused" {
+  expect read("# Rates\n{each("Main = 1", "1 for 2", "Power")}\n[Power]") fails Mistake {
+    line: 2,
+    message: "expected an item first, as in [Power]",
+  }
+}
+
+test "a number that's out of range, or could be misread, is refused" {
+  number = each("10001", "1,000", "-1", "+1", "1.0", "1e3", "x", "٣", "99999999999999999999")
+  expect read("[Power]\nMain = 1 {number} 1") fails Mistake {
+    line: 2,
+    message: "expected a need from 0 to 10000, with no commas, but found \"{number}\"",
+  }
+
+  expect read("[Power]\n{number} for 1") fails Mistake {
+    line: 2,
+    message: "expected a size from 1 to 10000, with no commas, but found \"{number}\"",
+  }
+}
+
+test "other mistakes are named, with their line" {
+  heading = "expected an item, as in [Power] or [Security] shared"
+  neither = "expected an offer, as in 100 for 900.00, or a unit's needs, as in Main = 180 180"
+  (text, message) = each(
+    ("[Water", heading),
+    ("[Water] share", heading),
+    ("[Water] shared # by all", heading),
+    ("[ \u{200b}] shared", "an item's name is missing"),
+    ("[Wa\u{1b}[31mter]", "the line has a control character in it"),
+    ("[A = 5]", "expected a need from 0 to 10000, with no commas, but found \"5]\""),
+    ("Main 180", neither),
+    ("100 for", neither),
+    ("100 at 900", neither),
+    ("100 for 1 250", neither),
+    ("0 for 1", "expected a size from 1 to 10000, with no commas, but found \"0\""),
+    ("1 for -0.01", "a price can't be negative"),
+    ("1 for 12,50", "expected an amount such as 1250 or 1,250.00, but found \"12,50\""),
+    ("Main =", "expected a need for each day, as in Main = 180 180"),
+    ("= 1", "a unit's name is missing"),
+    ("Main + Stunts = 1", "a plan has one unit on each line"),
+    (
+      "# Offers\r1 for 2",
+      "the line has an unusual line break in it: end each line with LF or CR LF",
+    ),
+  )
+
+  expect read("[Power]\n{text}") fails Mistake { line: 2, message }
+}

@@ -12,6 +12,8 @@ pub data OfferLine { line: Int, offer: Offer }
 // A line such as `Main = 180 180`.
 pub data NeedLine { line: Int, name: Text, by_day: List<Need> }
 
+pub fn NeedLine.mistake(self, message: Str) -> Mistake { Mistake { message, line: @line } }
+
 // A heading such as `[Security] shared`, and the lines below it.
 pub data Section {
   line: Int,
@@ -20,6 +22,8 @@ pub data Section {
   offers: List<OfferLine> = [],
   needs: List<NeedLine> = [],
 }
+
+pub fn Section.mistake(self, message: Str) -> Mistake { Mistake { message, line: @line } }
 
 pub fn read(text: Str) -> List<Section> {
   var sections = List<Section>()

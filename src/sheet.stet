@@ -124,19 +124,26 @@ fn label(names: [Text], group: Group) -> Text {
 fn unit_names(lines: [Entry]) -> List<Text> {
   var names = List<Text>()
   for entry in lines {
-    [name] = entry.names else continue
-    if find_unit(names, name) is not none { continue }
-    if names.size == groups.max_units {
-      fail entry.mistake("{name} is one unit too many: up to {groups.max_units} can share a bill")
-    }
-
-    names.push(name)
+    if entry.names is [name] { add_unit(edit names, name, entry.line) }
   }
 
   names
 }
 
-fn find_unit(names: [Text], name: Str) -> Unit? {
+// Adds the unit that a line names, unless it's already there.
+pub fn add_unit(edit names: List<Text>, name: Str, line: Int) {
+  if find_unit(names, name) is not none { return }
+  if names.size == groups.max_units {
+    fail Mistake {
+      line,
+      message: "{name} is one unit too many: up to {groups.max_units} can share a bill",
+    }
+  }
+
+  names.push(name)
+}
+
+pub fn find_unit(names: [Text], name: Str) -> Unit? {
   key = entries.name_key(name)
   try names.find_where(each => entries.name_key(each) == key)
 }

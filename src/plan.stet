@@ -1,0 +1,103 @@
+// The accountant's plan: what each item can be hired for, and how much of it each unit needs.
+import ./entries { Mistake }
+import ./groups
+import ./hiring { Offer }
+import ./sections { Need, NeedLine, Section }
+import ./sheet { find_unit }
+
+// `needs` is indexed by unit, and then by day.
+pub data Item { name: Text, is_shared: Bool, offers: List<Offer>, needs: List<List<Need>> }
+  where offers.size >= 1,
+    1 <= needs.size <= groups.max_units,
+    every by_day in needs { by_day.size == needs[0].size }
+
+pub data Plan { names: List<Text>, items: List<Item> }
+  where 1 <= names.size <= groups.max_units, every item in items { item.needs.size == names.size }
+
+// Reads a plan. The units are the first item's, in its order.
+pub fn read(text: Str) -> Plan { from_sections(sections.read(text)) }
+
+fn from_sections(written: [Section]) -> Plan {
+  first = written.first() else fail Mistake { message: "the plan has no item, such as [Power]" }
+  names = unit_names(first)
+
+  var items = List<Item>(), line_of = Map<Text, Int>()
+  for section in written {
+    key = entries.name_key(section.name)
+    if line_of.get(key) is some(earlier) {
+      fail section.mistake("{section.name} is already an item, on line {earlier}")
+    }
+
+    line_of[key] = section.line
+    items.push(Item {
+      name: section.name,
+      is_shared: section.is_shared,
+      offers: offers_in(section),
+      needs: needs_in(section, names),
+    })
+  }
+
+  Plan { names, items }
+}
+
+fn unit_names(first: Section) -> List<Text> {
+  var names = List<Text>()
+  for need in first.needs { sheet.add_unit(edit names, need.name, need.line) }
+  if names.is_empty() {
+    fail first.mistake("{first.name} has no unit's needs, as in Main = 180 180")
+  }
+
+  names
+}
+
+fn offers_in(section: Section) -> List<Offer> {
+  if section.offers.is_empty() {
+    fail section.mistake("{section.name} has no offer, as in 100 for 900.00")
+  }
+
+  var line_of = Map<Int, Int>()
+  for each in section.offers {
+    size = each.offer.size
+    if line_of.get(size) is some(earlier) {
+      fail Mistake {
+        line: each.line,
+        message: "size {size} already has a price, on line {earlier}",
+      }
+    }
+
+    line_of[size] = each.line
+  }
+
+  section.offers.map(each => each.offer)
+}
+
+fn needs_in(section: Section, names: [Text]) -> List<List<Need>> {
+  var needs = List.filled(names.size, List<Need>()), line_of = Map<groups.Unit, Int>()
+  for need in section.needs {
+    unit = find_unit(names, need.name)
+      else fail need.mistake("{need.name} isn't one of the first item's units: {names.join(", ")}")
+
+    if line_of.get(unit) is some(earlier) {
+      fail need.mistake("{names[unit]} already has its needs, on line {earlier}")
+    }
+
+    check_days(need, section.needs[0])
+    needs[unit] = need.by_day
+    line_of[unit] = need.line
+  }
+
+  for unit, name in names {
+    if not line_of.has(unit) {
+      fail section.mistake("{section.name} is missing the needs of {name}")
+    }
+  }
+
+  needs
+}
+
+fn check_days(need: NeedLine, first: NeedLine) {
+  if need.by_day.size != first.by_day.size {
+    days = need.by_day.size.with_noun("day", "days")
+    fail need.mistake("{need.name} has {days}, but line {first.line} has {first.by_day.size}")
+  }
+}

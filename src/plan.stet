@@ -1,6 +1,6 @@
 // The accountant's plan: what each item can be hired for, and how much of it each unit needs.
 import ./entries { Mistake }
-import ./groups
+import ./groups { Group, Unit }
 import ./hiring { Offer }
 import ./sections { Need, NeedLine, Section }
 import ./sheet { find_unit }
@@ -11,8 +11,25 @@ pub data Item { name: Text, is_shared: Bool, offers: List<Offer>, needs: List<Li
     1 <= needs.size <= groups.max_units,
     every by_day in needs { by_day.size == needs[0].size }
 
+pub fn Item.day_count(self) -> Size { @needs[0].size }
+
+// Returns what a group needs on a day. Days are numbered from 0 here.
+pub fn Item.need(self, group: Group, day: Size) -> Size {
+  require day < @day_count()
+
+  var total = 0
+  for unit, by_day in @needs {
+    if not groups.has(group, unit) { continue }
+    total = if @is_shared { max(total, by_day[day]) } else { total + by_day[day] }
+  }
+
+  total
+}
+
 pub data Plan { names: List<Text>, items: List<Item> }
   where 1 <= names.size <= groups.max_units, every item in items { item.needs.size == names.size }
+
+pub fn Plan.everyone(self) -> Group { groups.everyone(@names.size) }
 
 // Reads a plan. The units are the first item's, in its order.
 pub fn read(text: Str) -> Plan { from_sections(sections.read(text)) }
@@ -72,7 +89,7 @@ fn offers_in(section: Section) -> List<Offer> {
 }
 
 fn needs_in(section: Section, names: [Text]) -> List<List<Need>> {
-  var needs = List.filled(names.size, List<Need>()), line_of = Map<groups.Unit, Int>()
+  var needs = List.filled(names.size, List<Need>()), line_of = Map<Unit, Int>()
   for need in section.needs {
     unit = find_unit(names, need.name)
       else fail need.mistake("{need.name} isn't one of the first item's units: {names.join(", ")}")

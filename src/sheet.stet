@@ -55,7 +55,7 @@ fn from_lines(lines: [Entry]) -> Sheet {
 
     group = group_in(entry, names)
     if line_of.get(group) is some(earlier) {
-      fail entry.mistake("{label(names, group)} already has a cost, on line {earlier}")
+      fail entry.mistake("{label_among(names, group)} already has a cost, on line {earlier}")
     }
 
     alone[group] = Cost.of(entry.cents) else fail entry.mistake("a cost can't be negative")
@@ -64,7 +64,7 @@ fn from_lines(lines: [Entry]) -> Sheet {
 
   missing = groups.by_size(unit_count).filter(group => not line_of.has(group))
   if not missing.is_empty() {
-    blanks = missing.map(group => "{label(names, group)} =").join("\n")
+    blanks = missing.map(group => "{label_among(names, group)} =").join("\n")
     fail Mistake {
       message: "missing the cost of {missing.size.with_noun("group", "groups")}:\n{blanks}",
     }
@@ -115,9 +115,9 @@ fn Sheet.proposal_in(self, lines: [Entry]) -> Split {
   Split { shares }
 }
 
-pub fn Sheet.label(self, group: Group) -> Text { label(@names, group) }
+pub fn Sheet.label(self, group: Group) -> Text { label_among(@names, group) }
 
-fn label(names: [Text], group: Group) -> Text {
+pub fn label_among(names: [Text], group: Group) -> Text {
   groups.members(group).map(unit => names[unit]).join(" + ")
 }
 

@@ -1,20 +1,28 @@
 // split-bill COSTS [--test PROPOSAL]
+// split-bill --rates PLAN [--test PROPOSAL]
 //
 // Reads the files and prints the report. No other module uses a port.
 import cli
 import io
 import ./entries { Mistake }
+import ./plan { Plan }
+import ./pricing
 import ./report { Report }
-import ./sheet
+import ./sheet { Sheet }
 
 // Splits a shared bill so that no group of units would do better alone, or proves that it can't be
 // done. Exits with 0 if the split satisfies every group, 1 if it doesn't, and 2 for wrong input.
 data Options {
-  costs: cli.File,      // a line for each group of up to 7 units, such as: Main + Stunts = 1,250.00
+  costs: cli.File?,     // a line for each group of up to 7 units, such as: Main + Stunts = 1,250.00
+  rates: cli.File?,     // work the costs out from this plan of hire rates and daily needs
   proposal: cli.File?,  // test this split, which has a line for each unit, such as: Main = 700.00
 }
+  where costs is not none or rates is not none, "too few arguments: expected COSTS or --rates PLAN",
+    costs is none or rates is none, "give either COSTS or --rates PLAN, but not both"
 
-Options is cli.Cli { costs as "COSTS", proposal as "--test PROPOSAL" }
+Options is cli.Cli {
+  costs as "COSTS", rates as "--rates PLAN", proposal as "--test PROPOSAL"
+}
 
 type BadInput { message: Text }
 
@@ -27,18 +35,33 @@ fn load<T: Owned>(file: cli.File, parse: fn(Str) -> T fails Mistake) -> T {
 }
 
 fn run(options: Options) -> Report {
-  claim if succeeds and options.proposal is none {
+  claim if succeeds and options.rates is none and options.proposal is none {
     any sheet.from_lines(_) returned entered { result == report.on_nucleolus(entered) }
   }
 
-  claim if succeeds and options.proposal is not none {
+  claim if succeeds and options.rates is none and options.proposal is not none {
     any sheet.Sheet.proposal_in(entered, _) returned proposal {
       sheet.from_lines returned entered and result == report.on_proposal(entered, proposal)
     }
   }
 
-  entered = load(options.costs, text => sheet.read(text))
-  file = options.proposal else return report.on_nucleolus(entered)
+  if options.costs is some(file) {
+    return report_on(load(file, text => sheet.read(text)), options.proposal)
+  }
+
+  file = options.rates else panic("the options have a plan if they have no costs")
+  (planned, priced) = load(file, text => read_plan(text))
+  report_on(priced, options.proposal).with_hires(planned)
+}
+
+fn read_plan(text: Str) -> (Plan, Sheet) {
+  planned = plan.read(text)
+  priced = pricing.sheet_for(planned)
+  (planned, priced)
+}
+
+fn report_on(entered: Sheet, proposal: cli.File?) -> Report {
+  file = proposal else return report.on_nucleolus(entered)
   report.on_proposal(entered, load(file, text => entered.read_proposal(text)))
 }
 

@@ -4,11 +4,13 @@ import ./groups
 
 const harbor: [u8] = embed "../examples/harbor.txt"
 const quarry: [u8] = embed "../examples/quarry.txt"
+const harbor_plan: [u8] = embed "../examples/harbor-plan.txt"
 
 fn with_tool(scene: fn()) {
   scenarios.run(main, autostart: false, () => {
     write_file("harbor", harbor)
     write_file("quarry", quarry)
+    write_file("harbor-plan", harbor_plan)
     scene()
   })
 }
@@ -293,5 +295,155 @@ test "a reader that goes away ends the tool with 141" with scenarios {
     process = start_command("harbor")
     process.close_output()
     expect process.wait_for_exit(1m) == 141
+  })
+}
+
+fn run_on_plan(text: Str, options: Str = "") -> CommandResult {
+  write_file("plan", text)
+  run_command("--rates plan {options}")
+}
+
+fn harbor_hires() -> Text {
+  """
+    Item      Day  Need  Hire                    Cost
+    Power       1   180  1 x 250             1,800.00
+    Power       2   330  1 x 250 + 1 x 100   2,700.00
+    Power       3   270  1 x 250 + 1 x 100   2,700.00
+    Security    1     3  3 x 1               1,200.00
+    Security    2     4  4 x 1               1,600.00
+    Security    3     3  3 x 1               1,200.00
+    Permit      1     1  1 x 1               2,500.00
+    In all                                  13,700.00
+
+    """
+}
+
+test "a plan's report ends with what all the units hire together" with scenarios {
+  split = """
+    With these shares, no group pays more than it would alone.
+
+    Unit            Share  Before rounding
+    Main         7,900.00         7,900.00
+    Second       3,600.00         3,600.00
+    Stunts       2,200.00         2,200.00
+    Whole bill  13,700.00
+
+    Group                Alone       Pays     Saves
+    Main + Second    13,300.00  11,500.00  1,800.00
+    Main + Stunts    11,900.00  10,100.00  1,800.00
+    Second + Stunts   7,600.00   5,800.00  1,800.00
+    Second            5,900.00   3,600.00  2,300.00
+    Stunts            5,000.00   2,200.00  2,800.00
+    Main             11,500.00   7,900.00  3,600.00
+
+    """
+  with_tool(() => {
+    expect run_command("--rates harbor-plan")
+      == CommandResult { stdout: "{split}\n{harbor_hires()}" }
+  })
+}
+
+test "a proposal is tested against a plan's costs" with scenarios {
+  verdict = """
+    The proposal fails:
+    - Second + Stunts would pay 2,000.00 less alone.
+
+    Unit     Proposed  Nucleolus  Difference
+    Main     4,100.00   7,900.00   -3,800.00
+    Second   4,800.00   3,600.00    1,200.00
+    Stunts   4,800.00   2,200.00    2,600.00
+    In all  13,700.00  13,700.00        0.00
+
+    Group                Alone      Pays      Saves
+    Second + Stunts   7,600.00  9,600.00  -2,000.00  overcharged
+    Stunts            5,000.00  4,800.00     200.00
+    Second            5,900.00  4,800.00   1,100.00
+    Main + Stunts    11,900.00  8,900.00   3,000.00
+    Main + Second    13,300.00  8,900.00   4,400.00
+    Main             11,500.00  4,100.00   7,400.00
+
+    """
+  with_tool(() => {
+    expect propose("--rates harbor-plan", "4,100.00", "4,800.00", "4,800.00")
+      == CommandResult { exit_code: 1, stdout: "{verdict}\n{harbor_hires()}" }
+  })
+}
+
+test "a plan's costs may prove that no split satisfies every group" with scenarios {
+  expected = """
+    No split can satisfy every group. These groups' costs prove it:
+
+    Group               Alone  Counted     Total
+    Main + Second    1,000.00        1  1,000.00
+    Main + Stunts    1,000.00        1  1,000.00
+    Second + Stunts  1,000.00        1  1,000.00
+    In all                              3,000.00
+
+    Every unit is counted twice, so under any split these groups pay 2 x 2,000.00 = 4,000.00.
+    That's 1,000.00 more than they'd pay alone, so at least one is overcharged.
+
+    Before rounding, these shares make the worst overcharge as small as it can be.
+
+    Unit           Share  Before rounding
+    Main          666.67           666.66  + 2/3 cent
+    Second        666.67           666.66  + 2/3 cent
+    Stunts        666.66           666.66  + 2/3 cent
+    Whole bill  2,000.00
+
+    Group               Alone      Pays    Saves
+    Main + Second    1,000.00  1,333.34  -333.34  overcharged
+    Main + Stunts    1,000.00  1,333.33  -333.33  overcharged
+    Second + Stunts  1,000.00  1,333.33  -333.33  overcharged
+    Main             1,000.00    666.67   333.33
+    Second           1,000.00    666.67   333.33
+    Stunts           1,000.00    666.66   333.34
+
+    Item           Day  Need  Hire       Cost
+    Hair + Makeup    1     3  2 x 2  2,000.00
+    In all                           2,000.00
+
+    """
+  with_tool(() => {
+    expect run_on_plan("[Hair + Makeup]\n2 for 1,000.00\nMain = 1 0\nSecond = 1 0\nStunts = 1 0\n")
+      == CommandResult { exit_code: 1, stdout: expected }
+  })
+}
+
+test "a wrong plan is refused, with its file and line" with scenarios {
+  power = "[Power]\n100 for 900.00\nMain = 180\nStunts = 60\n"
+  with_tool(() => {
+    expect run_on_plan("{power}\n[Security] shared\n1 for 400.00\nMain = 3\n")
+      == refusal("plan:6: Security is missing the needs of Stunts")
+    expect run_on_plan("[Power]\n100 for 900.00\nMain = 180 180 180\nStunts = 60 0\n")
+      == refusal("plan:4: Stunts has 2 days, but line 3 has 3")
+    expect run_on_plan("") == refusal("plan: the plan has no item, such as [Power]")
+    expect run_command("--rates nowhere") == refusal("nowhere: no such file or folder")
+  })
+}
+
+test "options that don't go together are refused" with scenarios {
+  (options, message) = each(
+    ("", "too few arguments: expected COSTS or --rates PLAN"),
+    ("harbor --rates harbor-plan", "give either COSTS or --rates PLAN, but not both"),
+    ("--rates harbor-plan --rates harbor-plan", "--rates was given twice"),
+  )
+
+  with_tool(() => {
+    expect run_command(options) == refusal("{message} (see --help)")
+  })
+}
+
+test "a damaged plan is either refused or split" (position: u16, new_byte: u8?) with scenarios {
+  var input = copy harbor_plan
+  index = Int(position) % input.size
+  if new_byte is some(byte) { input[index] = byte } else { input.truncate(index) }
+  with_tool(() => {
+    write_file("plan", input)
+    ran = run_command("--rates plan")
+    if ran.exit_code == 2 {
+      expect ran.stdout == "" and ran.stderr.starts_with("split-bill: plan")
+    } else {
+      expect ran.stderr == "" and ran.exit_code == u8(ran.stdout.contains("  overcharged\n"))
+    }
   })
 }

@@ -27,6 +27,30 @@ pub fn sheet_for(plan: Plan) -> Sheet {
   Sheet { names: plan.names, costs: Costs { unit_count: plan.names.size, alone } }
 }
 
+// What a group hires of one of the plan's items on one day. `counts` has a number for each offer.
+pub data DaysHire { item: Size, day: Size, need: Size, counts: List<Int>, cost: i128 }
+
+// Lists what a group hires, by item and then by day. Days on which it needs none are left out.
+pub fn hired_by(plan: Plan, group: Group) -> List<DaysHire> {
+  var hired = List<DaysHire>()
+  for at, item in plan.items {
+    hires = hires_for(item)
+    for day in 0..item.day_count() {
+      need = item.need(group, day)
+      if need == 0 { continue }
+      hired.push(DaysHire {
+        item: at,
+        day,
+        need,
+        counts: hires.counts(need),
+        cost: hires.cost(need),
+      })
+    }
+  }
+
+  hired
+}
+
 // No group needs more than all the units do together.
 fn hires_for(item: Item) -> Hires {
   everyone = groups.everyone(item.needs.size)

@@ -4,6 +4,7 @@ import ./covers { Cover }
 import ./entries { money }
 import ./nucleolus { Solution }
 import ./payable
+import ./plan { Plan }
 import ./rounding
 import ./sheet { Sheet }
 import ./tables
@@ -179,6 +180,14 @@ fn conclusion(times: Int, bill: i128, shared: i128, alone: i128) -> Text {
   "Every unit is counted {how_often}, so under any split these groups pay "
     + "{times} x {money(bill)} = {money(shared)}.\n"
     + "That's {money(shared - alone)} more than they'd pay alone, so at least one is overcharged.\n"
+}
+
+// Follows a report on a plan's costs with what all of its units hire together.
+pub fn Report.with_hires(self, plan: Plan) -> Report {
+  Report {
+    text: @text + "\n" + tables.hires(plan, plan.everyone()).text(),
+    is_satisfying: @is_satisfying,
+  }
 }
 
 // Puts a blank line between the texts, and leaves out those that are empty.

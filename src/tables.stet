@@ -4,16 +4,23 @@ import ./costs { Split }
 import ./covers { Cover }
 import ./entries { money }
 import ./groups { Group }
+import ./hiring { Offer }
+import ./plan { Plan }
+import ./pricing
 import ./sheet { Sheet }
 import ./terms { saved, whole }
 
-// The first column has names, and is followed by `number_columns` that line up on the right.
-pub data Table { headings: List<Text>, rows: List<List<Text>>, number_columns: Size = 3 }
+// Names line up on the left, and numbers on the right.
+pub data Table {
+  headings: List<Text>,
+  rows: List<List<Text>>,
+  alignments: List<unicode.Align> = [:left, :right, :right, :right],
+}
 
 // A table with no rows is left out.
 pub fn Table.text(self) -> Text {
   if @rows.is_empty() { return "" }
-  unicode.format_table([@headings] + @rows, [:left] + List.filled(@number_columns, :right))
+  unicode.format_table([@headings] + @rows, @alignments)
 }
 
 pub fn shares(sheet: Sheet, cents: Split, exact: Split) -> Table {
@@ -29,7 +36,11 @@ pub fn shares(sheet: Sheet, cents: Split, exact: Split) -> Table {
   }
 
   rows.push(["Whole bill", money(sheet.costs.bill())])
-  Table { headings: ["Unit", "Share", "Before rounding"], rows, number_columns: 2 }
+  Table {
+    headings: ["Unit", "Share", "Before rounding"],
+    rows,
+    alignments: [:left, :right, :right],
+  }
 }
 
 // Returns an amount's whole cents, and the fraction of a cent that's left over, if there's one.
@@ -130,4 +141,36 @@ pub fn least_happy_first(sheet: Sheet, cents: Split) -> List<Group> {
   groups.by_size(sheet.costs.unit_count)
     .filter(group => group != sheet.costs.everyone())
     .sorted_by(group => sheet.costs.savings(cents, group))
+}
+
+pub fn hires(plan: Plan, group: Group) -> Table {
+  hired = pricing.hired_by(plan, group)
+  var rows = List<List<Text>>()
+  for hire in hired {
+    item = plan.items[hire.item]
+    rows.push([
+      item.name,
+      "{hire.day + 1}",
+      "{hire.need}",
+      pieces(item.offers, hire.counts),
+      money(hire.cost),
+    ])
+  }
+
+  rows.push(["In all", "", "", "", money(hired.sum(hire => hire.cost))])
+  Table {
+    headings: ["Item", "Day", "Need", "Hire", "Cost"],
+    rows,
+    alignments: [:left, :right, :right, :left, :right],
+  }
+}
+
+// Writes a hire with its largest pieces first, as in `1 x 250 + 2 x 100`.
+fn pieces(offers: [Offer], counts: [Int]) -> Text {
+  List
+    .filled_by(offers.size, at => (counts[at], offers[at].size))
+    .filter(((count, _)) => count > 0)
+    .sorted_by(((_, size)) => -size)
+    .map(((count, size)) => "{count} x {size}")
+    .join(" + ")
 }

@@ -1,5 +1,5 @@
 // split-bill COSTS [--test PROPOSAL]
-// split-bill --rates PLAN [--test PROPOSAL]
+// split-bill --rates PLAN [--test PROPOSAL | --hire GROUP]
 //
 // Reads the files and prints the report. No other module uses a port.
 import cli
@@ -13,15 +13,18 @@ import ./sheet { Sheet }
 // Splits a shared bill so that no group of units would do better alone, or proves that it can't be
 // done. Exits with 0 if the split satisfies every group, 1 if it doesn't, and 2 for wrong input.
 data Options {
-  costs: cli.File?,     // a line for each group of up to 7 units, such as: Main + Stunts = 1,250.00
-  rates: cli.File?,     // work the costs out from this plan of hire rates and daily needs
+  costs: cli.File?,  // a line for each group of up to 7 units, such as: Main + Stunts = 1,250.00
+  rates: cli.File?,  // work the costs out from this plan of hire rates and daily needs
   proposal: cli.File?,  // test this split, which has a line for each unit, such as: Main = 700.00
+  hire: Text?,  // only print what this group of the plan's units hires, such as: Main + Stunts
 }
   where costs is not none or rates is not none, "too few arguments: expected COSTS or --rates PLAN",
-    costs is none or rates is none, "give either COSTS or --rates PLAN, but not both"
+    costs is none or rates is none, "give either COSTS or --rates PLAN, but not both",
+    hire is none or rates is not none, "--hire needs --rates",
+    hire is none or proposal is none, "give only one of --test and --hire"
 
 Options is cli.Cli {
-  costs as "COSTS", rates as "--rates PLAN", proposal as "--test PROPOSAL"
+  costs as "COSTS", rates as "--rates PLAN", proposal as "--test PROPOSAL", hire as "--hire GROUP"
 }
 
 type BadInput { message: Text }
@@ -51,6 +54,14 @@ fn run(options: Options) -> Report {
 
   file = options.rates else panic("the options have a plan if they have no costs")
   (planned, priced) = load(file, text => read_plan(text))
+  if options.hire is some(names) {
+    group = planned.read_group(names) catch mistake {
+      fail BadInput { message: "--hire: {mistake.message}" }
+    }
+
+    return report.on_hires(planned, group)
+  }
+
   report_on(priced, options.proposal).with_hires(planned)
 }
 

@@ -426,6 +426,8 @@ test "options that don't go together are refused" with scenarios {
     ("", "too few arguments: expected COSTS or --rates PLAN"),
     ("harbor --rates harbor-plan", "give either COSTS or --rates PLAN, but not both"),
     ("--rates harbor-plan --rates harbor-plan", "--rates was given twice"),
+    ("harbor --hire Main", "--hire needs --rates"),
+    ("--rates harbor-plan --hire Main --test harbor", "give only one of --test and --hire"),
   )
 
   with_tool(() => {
@@ -445,5 +447,93 @@ test "a damaged plan is either refused or split" (position: u16, new_byte: u8?) 
     } else {
       expect ran.stderr == "" and ran.exit_code == u8(ran.stdout.contains("  overcharged\n"))
     }
+  })
+}
+
+test "a producer can see what any group hires, with ties settled by the pieces" with scenarios {
+  text = """
+    [Power]
+    10 for 100.00
+    30 for 300.00
+    40 for 400.00
+    50 for 500.00
+    Main = 40 0 50 10000
+    Second = 20 0 20 10000
+    Stunts = 7 7 7 7
+
+    [Water]
+    5 for 20.00
+    8 for 20.00
+    Main = 2
+    Second = 1
+    Stunts = 9
+
+    """
+  expected = """
+    Item    Day   Need  Hire                   Cost
+    Power     1     60  1 x 50 + 1 x 10      600.00
+    Power     3     70  1 x 40 + 1 x 30      700.00
+    Power     4  20000  400 x 50         200,000.00
+    Water     1      3  1 x 8                 20.00
+    In all                               201,320.00
+
+    """
+  with_tool(() => {
+    expect run_on_plan(text, "--hire second+MAIN") == CommandResult { stdout: expected }
+  })
+}
+
+fn four_units() -> Text {
+  """
+    [Trailers]
+    Main = 6
+    3 for 400
+    Second Unit = 4
+    5 for 600
+    Aerial = 0
+    Stunts = 1
+    1 for 250
+
+    [Security] shared
+    stunts = 0 5
+    AERIAL = 0 0
+    second  unit = 3 2
+    Main = 1 0
+    2 for 700.50
+
+    """
+}
+
+test "a group that needs nothing gets just the headings and total" with scenarios {
+  expected = """
+    Item    Day  Need  Hire  Cost
+    In all                   0.00
+
+    """
+  with_tool(() => {
+    expect run_on_plan(four_units(), "--hire Aerial") == CommandResult { stdout: expected }
+  })
+}
+
+test "a group to hire for has to name the plan's units, once each" with scenarios {
+  (group, message) = each(
+    ("Main + Aerial", "Aerial isn't one of the plan's units: Main, Second, Stunts"),
+    ("Main + Second + main", "main is named twice"),
+    ("Main +", "a unit's name is missing"),
+    ("", "a unit's name is missing"),
+  )
+
+  with_tool(() => {
+    expect run_command("--rates harbor-plan --hire '{group}'") == refusal("--hire: {message}")
+  })
+}
+
+test "a plan with a cost that's too large is refused, whichever group is asked for" with scenarios {
+  text = "[Power]\n1 for 50,000,000,000,000,000\nA = 1\nB = 1"
+  with_tool(() => {
+    expect run_on_plan(text, each("", "--hire A")) == refusal(
+      "plan: A + B would cost 100,000,000,000,000,000.00, "
+        + "but amounts go up to 92,233,720,368,547,758.07"
+    )
   })
 }

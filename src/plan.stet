@@ -31,6 +31,20 @@ pub data Plan { names: List<Text>, items: List<Item> }
 
 pub fn Plan.everyone(self) -> Group { groups.everyone(@names.size) }
 
+// Reads a group of the plan's units, such as `Main + Stunts`.
+pub fn Plan.read_group(self, text: Str) -> Group {
+  var group: Group = 0
+  for name in entries.read_names(text, none) {
+    unit = find_unit(@names, name)
+      else fail Mistake { message: "{name} isn't one of the plan's units: {@names.join(", ")}" }
+
+    if groups.has(group, unit) { fail Mistake { message: "{name} is named twice" } }
+    group |= groups.alone(unit)
+  }
+
+  group
+}
+
 // Reads a plan. The units are the first item's, in its order.
 pub fn read(text: Str) -> Plan { from_sections(sections.read(text)) }
 

@@ -2,6 +2,7 @@
 import ./costs { Costs, Split }
 import ./covers { Cover }
 import ./entries { money }
+import ./groups { Group }
 import ./nucleolus { Solution }
 import ./payable
 import ./plan { Plan }
@@ -25,7 +26,8 @@ const moved_further =
 const passes =
   "The proposal passes: it adds up to the bill, and no group pays more than it would alone.\n"
 
-// `is_satisfying` is true if the split in the text adds up to the bill and overcharges no group.
+// `is_satisfying` is true if the split in the text adds up to the bill and overcharges no group,
+// or if the text has no split.
 pub data Report { text: Text, is_satisfying: Bool }
 
 pub fn on_nucleolus(sheet: Sheet) -> Report {
@@ -188,6 +190,10 @@ pub fn Report.with_hires(self, plan: Plan) -> Report {
     text: @text + "\n" + tables.hires(plan, plan.everyone()).text(),
     is_satisfying: @is_satisfying,
   }
+}
+
+pub fn on_hires(plan: Plan, group: Group) -> Report {
+  Report { text: tables.hires(plan, group).text(), is_satisfying: true }
 }
 
 // Puts a blank line between the texts, and leaves out those that are empty.

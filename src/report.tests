@@ -1,5 +1,7 @@
 // These tests read a report as an accountant would, and check its figures against the costs.
 import random
+import ./plan_samples { PlanSample, plain_price }
+import ./pricing
 import ./samples { Sample, tight_costs }
 
 const names: List<Text> = ["A", "B", "C", "D", "E", "F", "G"]
@@ -173,4 +175,45 @@ test "a proposal's report names its faults, and how it differs from the nucleolu
 
   expect text.lines().filter(line => line.starts_with("- ")).join("\n") == expected.join("\n")
   expect text.starts_with("The proposal passes") == expected.is_empty()
+}
+
+// Returns a "Hire" cell's counts and sizes.
+fn pieces_in(cell: Str) -> List<(Int, Int)> {
+  cell.split('+').map(part => {
+    [count, size] = part.split('x').filter_map(number => number.trim().to_int())
+      else panic("a part has two numbers")
+    (count, size)
+  })
+}
+
+test "the printed hires meet each need at the least price, and add up to the group's cost" (
+  sample: PlanSample,
+  drawn: Group,
+) {
+  planned = plan.read(sample.text())
+  group = 1 + drawn % planned.everyone()
+  rows = rows_under("Hire", on_hires(planned, group).text)
+  var next = 0, total = 0
+  for at, item in sample.items() {
+    for day in 0..item.needs[0].size {
+      need = item.need_of(groups.members(group), day)
+      if need == 0 { continue }
+      price = plain_price(item.offers, need)
+      expect rows[next][..3] == ["Item {at}", "{day + 1}", "{need}"]
+      expect cents_in(rows[next][4]) == price
+
+      pieces = pieces_in(rows[next][3])
+      price_of = Map.of_pairs(item.offers)
+      expect pieces.all(piece => piece.0 > 0) and pieces.map(piece => -piece.1).is_sorted()
+      expect pieces.sum(((count, size)) => count * size) >= need
+      expect price
+        == pieces.sum(((count, size)) => count * (price_of.get(size) else panic("it's on offer")))
+
+      next += 1
+      total += price
+    }
+  }
+
+  expect rows.size == next + 1 and rows[next][0] == "In all" and cents_in(rows[next][1]) == total
+  expect pricing.sheet_for(planned).costs.alone[group] == total
 }

@@ -107,3 +107,15 @@ fn is_digits(text: Str) -> Bool {
 
 // Writes cents as an amount, in a form that `read` accepts.
 pub fn money(cents: i128) -> Text { decimal.text(cents, 2).with_commas() }
+
+// Writes a line that `read` reads back, even as a file's first.
+pub fn line_for(label: Str, cents: Int) -> Text {
+  line = "{label} = {money(cents)}\n"
+
+  // A unit can be called #, so long as no space follows that to make a comment of its line.
+  if line.starts_with("# ") { return "#" + line[2..] }
+
+  // A byte-order mark would be dropped from the start of a file, and might have hidden such a #.
+  if line.starts_with("\u{feff}") { return " " + line }
+  line
+}

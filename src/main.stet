@@ -1,5 +1,5 @@
 // split-bill COSTS [--test PROPOSAL]
-// split-bill --rates PLAN [--test PROPOSAL | --hire GROUP]
+// split-bill --rates PLAN [--test PROPOSAL | --hire GROUP | --costs]
 //
 // Reads the files and prints the report. No other module uses a port.
 import cli
@@ -17,14 +17,21 @@ data Options {
   rates: cli.File?,  // work the costs out from this plan of hire rates and daily needs
   proposal: cli.File?,  // test this split, which has a line for each unit, such as: Main = 700.00
   hire: Text?,  // only print what this group of the plan's units hires, such as: Main + Stunts
+  prints_costs: Bool,  // only print the plan's costs, as a file to edit
 }
   where costs is not none or rates is not none, "too few arguments: expected COSTS or --rates PLAN",
     costs is none or rates is none, "give either COSTS or --rates PLAN, but not both",
     hire is none or rates is not none, "--hire needs --rates",
-    hire is none or proposal is none, "give only one of --test and --hire"
+    not prints_costs or rates is not none, "--costs needs --rates",
+    [proposal is not none, hire is not none, prints_costs].count(is_given => is_given) <= 1,
+    "give only one of --test, --hire and --costs"
 
 Options is cli.Cli {
-  costs as "COSTS", rates as "--rates PLAN", proposal as "--test PROPOSAL", hire as "--hire GROUP"
+  costs as "COSTS",
+  rates as "--rates PLAN",
+  proposal as "--test PROPOSAL",
+  hire as "--hire GROUP",
+  prints_costs as "--costs"
 }
 
 type BadInput { message: Text }
@@ -54,6 +61,7 @@ fn run(options: Options) -> Report {
 
   file = options.rates else panic("the options have a plan if they have no costs")
   (planned, priced) = load(file, text => read_plan(text))
+  if options.prints_costs { return report.on_costs(priced) }
   if options.hire is some(names) {
     group = planned.read_group(names) catch mistake {
       fail BadInput { message: "--hire: {mistake.message}" }

@@ -1,6 +1,7 @@
 // These tests run the real main on a simulated machine.
 import server/scenarios { CommandResult, run_command, start_command, write_file }
 import ./groups
+import ./plan_samples { PlanSample }
 
 const harbor: [u8] = embed "../examples/harbor.txt"
 const quarry: [u8] = embed "../examples/quarry.txt"
@@ -422,12 +423,16 @@ test "a wrong plan is refused, with its file and line" with scenarios {
 }
 
 test "options that don't go together are refused" with scenarios {
+  only_one = "give only one of --test, --hire and --costs"
   (options, message) = each(
     ("", "too few arguments: expected COSTS or --rates PLAN"),
     ("harbor --rates harbor-plan", "give either COSTS or --rates PLAN, but not both"),
     ("--rates harbor-plan --rates harbor-plan", "--rates was given twice"),
     ("harbor --hire Main", "--hire needs --rates"),
-    ("--rates harbor-plan --hire Main --test harbor", "give only one of --test and --hire"),
+    ("harbor --costs", "--costs needs --rates"),
+    ("--rates harbor-plan --hire Main --test harbor", only_one),
+    ("--rates harbor-plan --costs --test harbor", only_one),
+    ("--rates harbor-plan --costs --hire Main", only_one),
   )
 
   with_tool(() => {
@@ -531,9 +536,52 @@ test "a group to hire for has to name the plan's units, once each" with scenario
 test "a plan with a cost that's too large is refused, whichever group is asked for" with scenarios {
   text = "[Power]\n1 for 50,000,000,000,000,000\nA = 1\nB = 1"
   with_tool(() => {
-    expect run_on_plan(text, each("", "--hire A")) == refusal(
+    expect run_on_plan(text, each("", "--hire A", "--costs")) == refusal(
       "plan: A + B would cost 100,000,000,000,000,000.00, "
         + "but amounts go up to 92,233,720,368,547,758.07"
     )
   })
+}
+
+test "a plan's costs are printed as a file, with the smallest groups first" with scenarios {
+  expected = """
+    Main = 1,500.50
+    Second Unit = 2,701.50
+    Aerial = 0.00
+    Stunts = 2,351.50
+    Main + Second Unit = 3,301.50
+    Main + Aerial = 1,500.50
+    Main + Stunts = 3,802.00
+    Second Unit + Aerial = 2,701.50
+    Second Unit + Stunts = 4,102.50
+    Aerial + Stunts = 2,351.50
+    Main + Second Unit + Aerial = 3,301.50
+    Main + Second Unit + Stunts = 4,902.50
+    Main + Aerial + Stunts = 3,802.00
+    Second Unit + Aerial + Stunts = 4,102.50
+    Main + Second Unit + Aerial + Stunts = 4,902.50
+
+    """
+  with_tool(() => {
+    expect run_on_plan(four_units(), "--costs") == CommandResult { stdout: expected }
+  })
+}
+
+fn expect_same_split(text: Str) {
+  printed = run_on_plan(text, "--costs")
+  hired = run_command("--rates plan")
+  entered = run_on(printed.stdout)
+  expect printed.exit_code == 0 and entered.stderr == "" and hired.exit_code == entered.exit_code
+  expect hired.stdout.starts_with("{entered.stdout}\nItem ")
+}
+
+test "a plan gets the same split as the file that's printed for it" (sample: PlanSample)
+    with scenarios {
+  with_tool(() => expect_same_split(sample.text()))
+}
+
+test "the printed file keeps a unit whose name could start a comment" with scenarios {
+  name = each("#", "#2", "\u{feff}#", "\u{feff}# 2", "\u{200b}# 2", "[A]")
+  units = each("{name}= 1\nB = 2\nC = 4", "B = 2\n{name}= 1\nC = 4")
+  with_tool(() => expect_same_split("[Power]\n3 for 5\n{units}"))
 }

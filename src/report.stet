@@ -196,6 +196,8 @@ pub fn on_hires(plan: Plan, group: Group) -> Report {
   Report { text: tables.hires(plan, group).text(), is_satisfying: true }
 }
 
+pub fn on_costs(sheet: Sheet) -> Report { Report { text: sheet.text(), is_satisfying: true } }
+
 // Puts a blank line between the texts, and leaves out those that are empty.
 fn paragraphs(texts: [Text]) -> Text {
   claim every text in texts { result.contains(text) }

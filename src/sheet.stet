@@ -73,6 +73,13 @@ fn from_lines(lines: [Entry]) -> Sheet {
   Sheet { names, costs: Costs { unit_count, alone } }
 }
 
+// Writes the sheet as a costs file.
+pub fn Sheet.text(self) -> Text {
+  groups.by_size(@costs.unit_count)
+    .map(group => entries.line_for(@label(group), @costs.alone[group]))
+    .join("")
+}
+
 // Reads a proposed split, which has to give one share for each unit. They needn't add up.
 pub fn Sheet.read_proposal(self, text: Str) -> Split { @proposal_in(entries.read(text)) }
 

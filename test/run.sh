@@ -56,6 +56,40 @@ expect_text out '13,176,245,766,935,394.00'
 expect_exit 1 "$PROGRAM" largest --test proposal
 expect_text out 'less than the bill'
 
+# Writes a plan of seven units, twenty items of ten sizes, and sixty days, with needs near the largest.
+# Size 1 has the best rate, at 1.00, so every hire has as many pieces as it could.
+largest_plan() {
+  awk 'BEGIN {
+    for (item = 0; item < 20; item++) {
+      print "[Item " item "]"
+      print "1 for 1"
+      for (size = 2; size <= 10; size++) print size * size * size * 10, "for", size * size * size * 11
+      for (unit = 0; unit < 7; unit++) {
+        line = "U" unit " ="
+        for (day = 0; day < 60; day++) line = line " " 10000 - unit - day
+        print line
+      }
+    }
+  }'
+}
+
+# Each unit pays for just its own needs. The limit is loose, to allow for a slow machine.
+largest_plan > plan
+started=$(date +%s)
+expect_exit 0 "$PROGRAM" --rates plan
+[ $(($(date +%s) - started)) -le 10 ] || { echo "the largest plan took too long"; exit 1; }
+expect_text out 'U6          11,957,400.00'
+expect_text out 'Item 19   60  69566  69566 x 1      69,566.00'
+expect_text out 'In all                          83,727,000.00'
+[ "$(wc -l < out)" -eq 1342 ]
+
+# The file of its costs gets the same report, and --hire gives the same table.
+mv out planned
+expect_exit 0 "$PROGRAM" --rates plan --costs
+mv out costs
+expect_exit 0 "$PROGRAM" costs
+{ cat out; echo; "$PROGRAM" --rates plan --hire 'U0 + U1 + U2 + U3 + U4 + U5 + U6'; } | cmp - planned
+
 # Output that's lost mustn't look like a verdict. Only some systems have a device that's always full.
 if [ -c /dev/full ]; then
   expect_exit 3 sh -c '"$PROGRAM" generators > /dev/full'

@@ -64,7 +64,60 @@ A proposal has a line for each unit, such as `Main = 7,500.00`.
     In all  15,000.00  15,000.00        0.00
     ...
 
-The exit code is 0 if the printed or proposed split adds up and overcharges no group, 1 if it doesn't, 2 for wrong input, and 3 if the output couldn't be written. A closed pipe, as with `| head`, ends it quietly, and a shell shows 141.
+## Working out the costs from hire rates
+In place of the costs, `--rates` takes a plan of the suppliers' rates and each unit's daily needs. This is examples/harbor-plan.txt:
+
+    # Three days at the harbor.
+    [Power]
+    100 for 900.00
+    250 for 1,800.00
+    Main = 180 180 180
+    Second = 0 90 90
+    Stunts = 0 60 0
+
+    [Security] shared
+    1 for 400.00
+    Main = 3 3 3
+    Second = 0 2 2
+    Stunts = 0 4 0
+
+    [Permit] shared
+    1 for 2,500.00
+    Main = 1
+    Second = 1
+    Stunts = 1
+
+An item starts with its name in brackets, and its lines follow in any order. `100 for 900.00` offers pieces of size 100, as many as wanted, at that price each per day. A line with `=` gives one unit's need on each day, from day 1. Every item lists all of the first item's units, but items may differ in their number of days, so a one-off fee has one. Sizes are 1 to 10000 and needs 0 to 10000, written without commas.
+
+Each day, a group needs the sum of its units' needs, or only the largest if the item is `shared`. It hires the cheapest pieces whose sizes add up to at least that. In a tie it takes the fewest pieces, then the most of the largest size, then of the next. Its cost is the total over all items and days.
+
+The report is the same as for a costs file, also with `--test`, and is followed by what all the units hire together:
+
+    $ out/split-bill --rates examples/harbor-plan.txt
+    With these shares, no group pays more than it would alone.
+
+    Unit            Share  Before rounding
+    Main         7,900.00         7,900.00
+    Second       3,600.00         3,600.00
+    Stunts       2,200.00         2,200.00
+    Whole bill  13,700.00
+    ...
+
+    Item      Day  Need  Hire                    Cost
+    Power       1   180  1 x 250             1,800.00
+    Power       2   330  1 x 250 + 1 x 100   2,700.00
+    Power       3   270  1 x 250 + 1 x 100   2,700.00
+    Security    1     3  3 x 1               1,200.00
+    Security    2     4  4 x 1               1,600.00
+    Security    3     3  3 x 1               1,200.00
+    Permit      1     1  1 x 1               2,500.00
+    In all                                  13,700.00
+
+- `--hire "Main + Stunts"` prints only that table, for any group, so a producer can check a cost.
+- `--costs` prints only a costs file, to edit when a real quote differs.
+
+## Exit codes
+The exit code is 0 if the printed or proposed split adds up and overcharges no group, and 1 if it doesn't. `--hire` and `--costs` print no split, and give 0. It's 2 for wrong input, and 3 if the output couldn't be written. A closed pipe, as with `| head`, ends it quietly, and a shell shows 141.
 
 ## What's proved
 The claims are stated in the terms of src/terms.stet. They cover the runs that end without a panic.

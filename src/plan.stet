@@ -1,6 +1,7 @@
 // The accountant's plan: what each item can be hired for, and how much of it each unit needs.
 import ./entries { Mistake }
 import ./groups { Group, Unit }
+import ./hire_terms { need_of, needs_within }
 import ./hiring { Offer }
 import ./sections { Need, NeedLine, Section }
 import ./sheet { find_unit }
@@ -16,9 +17,19 @@ pub fn Item.day_count(self) -> Size { @needs[0].size }
 // Returns what a group needs on a day. Days are numbered from 0 here.
 pub fn Item.need(self, group: Group, day: Size) -> Size {
   require day < @day_count()
+  claim result == need_of(self, group, day)
 
   var total = 0
   for unit, by_day in @needs {
+    spec earlier = needs_within(self, group, day)[..unit]
+
+    invariant if not @is_shared { total == earlier.sum() }
+    invariant if @is_shared {
+      total >= 0
+        and (every need in earlier { need <= total })
+        and (total == 0 or earlier.has(total))
+    }
+
     if not groups.has(group, unit) { continue }
     total = if @is_shared { max(total, by_day[day]) } else { total + by_day[day] }
   }

@@ -2,14 +2,26 @@
 import ./costs { Cost, Costs }
 import ./entries { Mistake, money }
 import ./groups { Group }
+import ./hire_terms { cost_of_days, cost_of_items, is_right_for, leaves_out_no_day }
 import ./hiring { Hires }
 import ./plan { Item, Plan }
 import ./sheet { Sheet }
 
 // Returns the sheet that has every group's cost. Fails if one is above the largest amount.
 pub fn sheet_for(plan: Plan) -> Sheet {
+  claim if succeeds {
+    result.names == plan.names
+      and every group, cost in result.costs.alone { cost == cost_of_items(plan.items, group) }
+  }
+
+  claim fails
+    == any group in 0..1 << plan.names.size { cost_of_items(plan.items, group) > Int.max_value() }
+
   var totals = List.filled(1 << plan.names.size, i128(0))
-  for item in plan.items {
+  for done, item in plan.items {
+    invariant totals.size == 1 << plan.names.size
+    invariant every group, total in totals { total == cost_of_items(plan.items[..done], group) }
+
     hires = hires_for(item)
     for group in 0..totals.size { totals[group] += cost_of_item(item, hires, group) }
   }
@@ -32,10 +44,45 @@ pub data DaysHire { item: Size, day: Size, need: Size, counts: List<Int>, cost: 
 
 // Lists what a group hires, by item and then by day. Days on which it needs none are left out.
 pub fn hired_by(plan: Plan, group: Group) -> List<DaysHire> {
+  claim every hire in result { is_right_for(plan, group, hire) }
+  claim every at, item in plan.items {
+    leaves_out_no_day(result, at, item, group, item.needs[0].size)
+  }
+
+  claim result.sum(hire => hire.cost) == cost_of_items(plan.items, group)
+
   var hired = List<DaysHire>()
   for at, item in plan.items {
+    invariant every hire in hired { is_right_for(plan, group, hire) }
+    invariant every earlier in 0..at {
+      leaves_out_no_day(
+        hired,
+        earlier,
+        plan.items[earlier],
+        group,
+        plan.items[earlier].needs[0].size,
+      )
+    }
+
+    invariant hired.sum(hire => hire.cost) == cost_of_items(plan.items[..at], group)
+
     hires = hires_for(item)
     for day in 0..item.day_count() {
+      invariant every hire in hired { is_right_for(plan, group, hire) }
+      invariant every earlier in 0..at {
+        leaves_out_no_day(
+          hired,
+          earlier,
+          plan.items[earlier],
+          group,
+          plan.items[earlier].needs[0].size,
+        )
+      }
+
+      invariant leaves_out_no_day(hired, at, item, group, day)
+      invariant hired.sum(hire => hire.cost)
+        == cost_of_items(plan.items[..at], group) + cost_of_days(item, group, day)
+
       need = item.need(group, day)
       if need == 0 { continue }
       hired.push(DaysHire {
@@ -53,6 +100,8 @@ pub fn hired_by(plan: Plan, group: Group) -> List<DaysHire> {
 
 // No group needs more than all the units do together.
 fn hires_for(item: Item) -> Hires {
+  claim result.offers == item.offers
+
   everyone = groups.everyone(item.needs.size)
   var most = 0
   for day in 0..item.day_count() { most = max(most, item.need(everyone, day)) }
@@ -60,6 +109,9 @@ fn hires_for(item: Item) -> Hires {
 }
 
 fn cost_of_item(item: Item, hires: Hires, group: Group) -> i128 {
+  proved require hires.offers == item.offers
+  claim result == cost_of_days(item, group, item.needs[0].size)
+
   var total: i128 = 0
   for day in 0..item.day_count() { total += hires.cost(item.need(group, day)) }
   total

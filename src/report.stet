@@ -186,6 +186,9 @@ fn conclusion(times: Int, bill: i128, shared: i128, alone: i128) -> Text {
 
 // Follows a report on a plan's costs with what all of its units hire together.
 pub fn Report.with_hires(self, plan: Plan) -> Report {
+  claim result.is_satisfying == @is_satisfying and result.text.starts_with(@text)
+  claim result.text.ends_with(tables.hires(plan, plan.everyone()).text())
+
   Report {
     text: @text + "\n" + tables.hires(plan, plan.everyone()).text(),
     is_satisfying: @is_satisfying,

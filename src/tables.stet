@@ -4,6 +4,7 @@ import ./costs { Split }
 import ./covers { Cover }
 import ./entries { money }
 import ./groups { Group }
+import ./hire_terms { cost_of_items }
 import ./hiring { Offer }
 import ./plan { Plan }
 import ./pricing
@@ -144,9 +145,33 @@ pub fn least_happy_first(sheet: Sheet, cents: Split) -> List<Group> {
 }
 
 pub fn hires(plan: Plan, group: Group) -> Table {
+  spec listed = pricing.hired_by(plan, group)
+  claim result.rows.size == listed.size + 1
+  claim every at, hire in listed {
+    result.rows[at][0] == plan.items[hire.item].name
+      and result.rows[at][1] == "{hire.day + 1}"
+      and result.rows[at][2] == "{hire.need}"
+      and result.rows[at][3] == pieces(plan.items[hire.item].offers, hire.counts)
+      and result.rows[at][4] == money(hire.cost)
+  }
+
+  claim any total: i128 {
+    total == cost_of_items(plan.items, group) and result.rows[listed.size][4] == money(total)
+  }
+
   hired = pricing.hired_by(plan, group)
   var rows = List<List<Text>>()
-  for hire in hired {
+  for done, hire in hired {
+    invariant rows.size == done and every at in 0..done {
+      rows[at].size == 5
+        and hired[at].item < plan.items.size
+        and rows[at][0] == plan.items[hired[at].item].name
+        and rows[at][1] == "{hired[at].day + 1}"
+        and rows[at][2] == "{hired[at].need}"
+        and rows[at][3] == pieces(plan.items[hired[at].item].offers, hired[at].counts)
+        and rows[at][4] == money(hired[at].cost)
+    }
+
     item = plan.items[hire.item]
     rows.push([
       item.name,

@@ -55,6 +55,27 @@ fn run(options: Options) -> Report {
     }
   }
 
+  // Whatever is printed for a plan comes from that plan, and from the costs that are worked out for
+  // it.
+  claim if succeeds and options.rates is not none {
+    any pricing.sheet_for(planned) returned priced {
+      plan.from_sections returned planned
+        and if options.prints_costs {
+          result == report.on_costs(priced)
+        } else if options.hire is some(names) {
+          any plan.Plan.read_group(asked, named) returned group {
+            asked == planned and named == names and result == report.on_hires(planned, group)
+          }
+        } else if options.proposal is none {
+          result == report.on_nucleolus(priced).with_hires(planned)
+        } else {
+          any sheet.Sheet.proposal_in(asked, _) returned proposal {
+            asked == priced and result == report.on_proposal(priced, proposal).with_hires(planned)
+          }
+        }
+    }
+  }
+
   if options.costs is some(file) {
     return report_on(load(file, text => sheet.read(text)), options.proposal)
   }

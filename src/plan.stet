@@ -43,9 +43,17 @@ pub data Plan { names: List<Text>, items: List<Item> }
 pub fn Plan.everyone(self) -> Group { groups.everyone(@names.size) }
 
 // Reads a group of the plan's units, such as `Main + Stunts`.
-pub fn Plan.read_group(self, text: Str) -> Group {
+pub fn Plan.read_group(self, text: Str) -> Group { @group_of(entries.read_names(text, none)) }
+
+fn Plan.group_of(self, named: [Text]) -> Group {
+  claim if succeeds {
+    every unit in 0..groups.max_units {
+      groups.has(result, unit) == any name in named { find_unit(@names, name) == unit }
+    }
+  }
+
   var group: Group = 0
-  for name in entries.read_names(text, none) {
+  for name in named {
     unit = find_unit(@names, name)
       else fail Mistake { message: "{name} isn't one of the plan's units: {@names.join(", ")}" }
 
@@ -59,12 +67,44 @@ pub fn Plan.read_group(self, text: Str) -> Group {
 // Reads a plan. The units are the first item's, in its order.
 pub fn read(text: Str) -> Plan { from_sections(sections.read(text)) }
 
+// The item has just the offers and needs that its lines give, and no unit is without a line.
+spec fn is_as_written(item: Item, section: Section, names: [Text]) -> Bool {
+  item.name == section.name
+    and item.is_shared == section.is_shared
+    and item.offers == section.offers.map(each => each.offer)
+    and has_one_price_per_size(item.offers)
+    and are_needs_from(section.needs, item.needs, names)
+}
+
+spec fn has_one_price_per_size(offers: [Offer]) -> Bool {
+  every at, offer in offers {
+    every earlier in 0..at { offers[earlier].size != offer.size }
+  }
+}
+
+spec fn are_needs_from(lines: [NeedLine], needs: [List<Need>], names: [Text]) -> Bool {
+  (every need in lines {
+    find_unit(names, need.name) is some(unit) and needs.get(unit) == need.by_day
+  })
+    and every unit in 0..names.size {
+      any need in lines { find_unit(names, need.name) == unit }
+    }
+}
+
 fn from_sections(written: [Section]) -> Plan {
+  claim if succeeds {
+    result.items.size == written.size
+      and every at, section in written { is_as_written(result.items[at], section, result.names) }
+  }
+
   first = written.first() else fail Mistake { message: "the plan has no item, such as [Power]" }
   names = unit_names(first)
 
   var items = List<Item>(), line_of = Map<Text, Int>()
-  for section in written {
+  for done, section in written {
+    invariant items.size == done
+      and every at in 0..done { is_as_written(items[at], written[at], names) }
+
     key = entries.name_key(section.name)
     if line_of.get(key) is some(earlier) {
       fail section.mistake("{section.name} is already an item, on line {earlier}")
@@ -93,6 +133,10 @@ fn unit_names(first: Section) -> List<Text> {
 }
 
 fn offers_in(section: Section) -> List<Offer> {
+  claim if succeeds {
+    result == section.offers.map(each => each.offer) and has_one_price_per_size(result)
+  }
+
   if section.offers.is_empty() {
     fail section.mistake("{section.name} has no offer, as in 100 for 900.00")
   }
@@ -114,8 +158,21 @@ fn offers_in(section: Section) -> List<Offer> {
 }
 
 fn needs_in(section: Section, names: [Text]) -> List<List<Need>> {
+  claim if succeeds { are_needs_from(section.needs, result, names) }
+
   var needs = List.filled(names.size, List<Need>()), line_of = Map<Unit, Int>()
-  for need in section.needs {
+  for done, need in section.needs {
+    invariant needs.size == names.size
+    invariant every at in 0..done {
+      find_unit(names, section.needs[at].name) is some(found)
+        and line_of.has(found)
+        and needs[found] == section.needs[at].by_day
+    }
+
+    invariant every listed, _ in line_of {
+      any at in 0..done { find_unit(names, section.needs[at].name) == listed }
+    }
+
     unit = find_unit(names, need.name)
       else fail need.mistake("{need.name} isn't one of the first item's units: {names.join(", ")}")
 

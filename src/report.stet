@@ -196,6 +196,8 @@ pub fn Report.with_hires(self, plan: Plan) -> Report {
 }
 
 pub fn on_hires(plan: Plan, group: Group) -> Report {
+  claim result.is_satisfying and result.text == tables.hires(plan, group).text()
+
   Report { text: tables.hires(plan, group).text(), is_satisfying: true }
 }
 

@@ -120,7 +120,7 @@ The report is the same as for a costs file, also with `--test`, and is followed 
 The exit code is 0 if the printed or proposed split adds up and overcharges no group, and 1 if it doesn't. `--hire` and `--costs` print no split, and give 0. It's 2 for wrong input, and 3 if the output couldn't be written. A closed pipe, as with `| head`, ends it quietly, and a shell shows 141.
 
 ## What's proved
-The claims are stated in the terms of src/terms.stet. They cover the runs that end without a panic.
+The claims are stated in the terms of src/terms.stet and, for plans, src/hire_terms.stet. They cover the runs that end without a panic.
 
 **Checked on every call, by checks that are proved right.** The solver itself isn't proved. It hands over evidence, and the command stops with a panic if that doesn't hold up. So any answer that it gives keeps these rules:
 - Before rounding, no other split can help a group without hurting one that's no happier.
@@ -139,9 +139,20 @@ The claims are stated in the terms of src/terms.stet. They cover the runs that e
 - Once a sheet's lines have been read and its names matched, it's only accepted if every group has exactly one line, whose amount is then its cost. Each share in a proposal likewise comes from its unit's line.
 - Unless the output can't be written, the whole report is printed, and the exit code is 0 or 1 by its verdict. A file that's refused gives 2, and no report.
 
+**Proved outright, for a plan:**
+- Once its lines have been read and its names matched, each item has just the offers and needs that its lines give. It's only accepted if every item has a line for every unit, and one price for each size.
+- A group's need on a day is the sum of its units' needs, or the largest if the item is shared.
+- What a group is said to hire meets that need, and no hire that does is cheaper. Of those that cost the same, none has fewer pieces, and then none has more of the largest size, and so on.
+- The table of hires leaves out no item on a day that the group needs it. Each row's cost is the price of its pieces, and the rows add up to the "In all" figure, which is the group's cost in the split.
+- Working out the costs fails exactly when some group's is above the largest amount.
+- The report and exit code are those for a sheet of those costs, also with `--test`, and the report ends with the table for all the units. `--hire` prints the table for the group that's named.
+
 **Only tested:**
 - That the solver and the rounding always reach an answer, with up to seven units and costs up to the largest amount. The rounding and the search near it are also compared with plain versions.
 - That five cents is far enough to search, on generated sheets that whole cents only just satisfy.
 - That valid files are accepted, and the steps from a file to its lines: which file is read, its names and amounts, and which names match.
+- The steps from a plan to its lines: its headings, sizes, needs and prices, which item a line belongs to, and the order of the units. So are its other refusals, and which options go together.
+- That a plan gets the same split as the file that `--costs` prints for it. Tests feed that file back in, for generated plans and the largest one.
+- The order of the table of hires, and how a hire's pieces are written. On generated plans, tests read the table back and compare it with a plain search.
 - How an amount or a group's name is written, and how a table is laid out. So are the other sentences and figures, such as "Before rounding", "Total", "Difference" and a proposal's list of faults. On generated sheets, tests read the printed reports back and check their figures against the costs.
 - That a proof of an overcharge is short, with no more groups than there are units.

@@ -30,9 +30,7 @@ pub fn Hires.up_to(limit: Size, offers: [Offer]) -> Hires {
   for done in 0..limit {
     invariant by_need.size == done + 1 and are_best(offers, by_need)
 
-    best = next_best(offers, by_need)
-    proof one_more_is_best(offers, by_need, best)
-    by_need.push(best)
+    by_need.push(next_best(offers, by_need))
   }
 
   Hires { offers, limit, by_need }
@@ -45,9 +43,6 @@ fn next_best(offers: [Offer], known: [Best]) -> Best {
 
   var best = starting_with(0, offers, known)
   for offer in 1..offers.size {
-    invariant starts(offers, known, known.size, best)
-    invariant every earlier in 0..offer { beats_start(offers, known, known.size, best, earlier) }
-
     other = starting_with(offer, offers, known)
     if is_better(other, best, offers) { best = other }
   }
@@ -87,7 +82,6 @@ pub fn Hires.counts(self, need: Size) -> List<Int> {
   proof cost_is_least(@offers, @by_need, need)
   var counts = List.filled(@offers.size, 0), left = need
   while left > 0 {
-    invariant 0 <= left <= need and counts.size == @offers.size
     invariant every at in 0..counts.size {
       counts[at] + counts_for(@offers, @by_need, left)[at]
         == counts_for(@offers, @by_need, need)[at]

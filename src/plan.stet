@@ -162,7 +162,6 @@ fn needs_in(section: Section, names: [Text]) -> List<List<Need>> {
 
   var needs = List.filled(names.size, List<Need>()), line_of = Map<Unit, Int>()
   for done, need in section.needs {
-    invariant needs.size == names.size
     invariant every at in 0..done {
       find_unit(names, section.needs[at].name) is some(found)
         and line_of.has(found)

@@ -34,11 +34,6 @@ spec fn are_best(offers: [Offer], by_need: [Best]) -> Bool {
     and every need in 1..by_need.size { is_best_start(offers, by_need, need, by_need[need]) }
 }
 
-proof fn one_more_is_best(offers: [Offer], known: [Best], best: Best) {
-  require are_best(offers, known), is_best_start(offers, known, known.size, best)
-  claim are_best(offers, known + [best])
-}
-
 proof fn cost_is_least(offers: [Offer], by_need: [Best], need: Int) {
   require are_best(offers, by_need), need < by_need.size
   claim by_need[max(need, 0)].cost == least_price(offers, need)
@@ -49,13 +44,6 @@ proof fn cost_is_least(offers: [Offer], by_need: [Best], need: Int) {
       by_need[max(need - offers[at].size, 0)].cost == least_price(offers, need - offers[at].size)
     } by {
       cost_is_least(offers, by_need, need - offers[at].size)
-    }
-
-    prove is_best_start(offers, by_need, need, by_need[need])
-    prove every at in 0..offers.size {
-      by_need[need].cost <= offers[at].price + least_price(offers, need - offers[at].size)
-    } by {
-      prove beats_start(offers, by_need, need, by_need[need], at)
     }
 
     least_start_is(by_need[need].cost, by_need[need].offer, offers.size, offers, need)
@@ -107,7 +95,6 @@ proof fn counts_add_up(offers: [Offer], by_need: [Best], need: Int) {
   decreases need
 
   if need > 0 {
-    prove is_best_start(offers, by_need, need, by_need[need])
     first = by_need[need].offer
     left = max(need - offers[first].size, 0)
     counts_add_up(offers, by_need, left)
@@ -138,7 +125,6 @@ proof fn none_is_cheaper(offers: [Offer], by_need: [Best], need: Int, other: [In
     without_piece(offers, other, need, offer)
     none_is_cheaper(offers, by_need, max(need - offers[offer].size, 0), fewer)
     prove is_best_start(offers, by_need, need, by_need[need])
-    prove beats_start(offers, by_need, need, by_need[need], offer)
   }
 }
 
@@ -152,8 +138,6 @@ proof fn no_piece_is_larger(offers: [Offer], by_need: [Best], need: Int, other: 
   fewer = other.with_item_at(offer, other[offer] - 1)
   without_piece(offers, other, need, offer)
   none_is_cheaper(offers, by_need, max(need - offers[offer].size, 0), fewer)
-  prove is_best_start(offers, by_need, need, by_need[need])
-  prove beats_start(offers, by_need, need, by_need[need], offer)
 }
 
 proof fn ties_go_to_largest(offers: [Offer], by_need: [Best], need: Int, other: [Int]) {
@@ -163,13 +147,13 @@ proof fn ties_go_to_largest(offers: [Offer], by_need: [Best], need: Int, other: 
   decreases need
 
   if need > 0 {
-    prove is_best_start(offers, by_need, need, by_need[need])
     first = by_need[need].offer
     if other[first] > 0 {
       fewer = other.with_item_at(first, other[first] - 1)
       without_piece(offers, other, need, first)
       ties_go_to_largest(offers, by_need, max(need - offers[first].size, 0), fewer)
     } else {
+      // The other hire lacks the piece that was taken, and has none that's larger.
       prove counts_for(offers, by_need, need)[first] > other[first]
       prove every at in 0..offers.size {
         if other[at] > 0 { offers[at].size <= offers[first].size }

@@ -1,7 +1,7 @@
 # Notes
 
 ## Open questions
-None.
+- Should `--top N` also cut the table of groups that prove that no split can satisfy every group? Its ticket says that no table lists more than N groups. But part of that table proves nothing, so cutting it would break rule 4, which the ticket doesn't name. For now it's always printed whole. It has no more groups than there are units, so this only shows when N is below 7.
 
 ## Rules that must always hold
 1. The shares add up to the whole bill, to the cent.
@@ -14,6 +14,8 @@ None.
 8. What a group is said to hire meets its needs, nothing cheaper does, and it adds up to the cost that the split uses.
 9. A plan gets the same split as the file that `--costs` prints for it.
 10. No need or price is guessed.
+11. `--top` never changes a share, a verdict or the exit code.
+12. Every group that's left out of a table is counted in the line under it, and so is every overcharged one.
 
 ## Other rules
 - At most seven units share a bill, and an eighth is refused.
@@ -34,6 +36,9 @@ None.
 - A proposal that doesn't add up fails, and its savings are still shown. One that leaves out a unit is wrong input.
 - The groups that prove an overcharge are among those that the exact shares overcharge the most. Each is listed once, with the smallest whole counts that work, and there are no more of them than there are units.
 - The groups that prove an overcharge needn't overlap, as when the bill is more than the units' own costs put together.
+- `--top N` cuts only the table of savings. It keeps the first N groups, even if the next is tied with the last of them, and its columns are only as wide as the headings and those rows need.
+- A table that's cut is followed directly by a line such as `Not shown: 5 more groups, 2 overcharged.` The second count is left out if it's 0.
+- N is a whole number from 1 to 1000, without commas. Any other N is refused, and so is a second `--top`, or `--top` with `--hire` or `--costs`.
 
 ### Plans
 - Each day, a group needs the sum of its units' needs, or only the largest if the item is `shared`. It hires the cheapest pieces whose sizes add up to at least that. In a tie it takes the fewest pieces, then the most of the largest size, then of the next. Its cost is the total over all items and days.

@@ -1,5 +1,6 @@
-// split-bill COSTS [--test PROPOSAL]
-// split-bill --rates PLAN [--test PROPOSAL | --hire GROUP | --costs]
+// split-bill COSTS [--test PROPOSAL] [--top N]
+// split-bill --rates PLAN [--test PROPOSAL] [--top N]
+// split-bill --rates PLAN (--hire GROUP | --costs)
 //
 // Reads the files and prints the report. No other module uses a port.
 import cli
@@ -9,6 +10,7 @@ import ./plan { Plan }
 import ./pricing
 import ./report { Report }
 import ./sheet { Sheet }
+import ./tables { Top }
 
 // Splits a shared bill so that no group of units would do better alone, or proves that it can't be
 // done. Exits with 0 if the split satisfies every group, 1 if it doesn't, and 2 for wrong input.
@@ -16,10 +18,13 @@ data Options {
   costs: cli.File?,  // a line for each group of up to 7 units, such as: Main + Stunts = 1,250.00
   rates: cli.File?,  // work the costs out from this plan of hire rates and daily needs
   proposal: cli.File?,  // test this split, which has a line for each unit, such as: Main = 700.00
+  top: Top?,  // list the savings of only the N least happy groups, and count the rest
   hire: Text?,  // only print what this group of the plan's units hires, such as: Main + Stunts
   prints_costs: Bool,  // only print the plan's costs, as a file to edit
 }
-  where costs is not none or rates is not none, "too few arguments: expected COSTS or --rates PLAN",
+  where top is none or (hire is none and not prints_costs),
+    "--top doesn't go with --hire or --costs",
+    costs is not none or rates is not none, "too few arguments: expected COSTS or --rates PLAN",
     costs is none or rates is none, "give either COSTS or --rates PLAN, but not both",
     hire is none or rates is not none, "--hire needs --rates",
     not prints_costs or rates is not none, "--costs needs --rates",
@@ -30,6 +35,7 @@ Options is cli.Cli {
   costs as "COSTS",
   rates as "--rates PLAN",
   proposal as "--test PROPOSAL",
+  top as "--top N",
   hire as "--hire GROUP",
   prints_costs as "--costs"
 }
@@ -46,12 +52,13 @@ fn load<T: Owned>(file: cli.File, parse: fn(Str) -> T fails Mistake) -> T {
 
 fn run(options: Options) -> Report {
   claim if succeeds and options.rates is none and options.proposal is none {
-    any sheet.from_lines(_) returned entered { result == report.on_nucleolus(entered) }
+    any sheet.from_lines(_) returned entered { result == report.on_nucleolus(entered, options.top) }
   }
 
   claim if succeeds and options.rates is none and options.proposal is not none {
     any sheet.Sheet.proposal_in(entered, _) returned proposal {
-      sheet.from_lines returned entered and result == report.on_proposal(entered, proposal)
+      sheet.from_lines returned entered
+        and result == report.on_proposal(entered, proposal, options.top)
     }
   }
 
@@ -67,17 +74,18 @@ fn run(options: Options) -> Report {
             asked == planned and named == names and result == report.on_hires(planned, group)
           }
         } else if options.proposal is none {
-          result == report.on_nucleolus(priced).with_hires(planned)
+          result == report.on_nucleolus(priced, options.top).with_hires(planned)
         } else {
           any sheet.Sheet.proposal_in(asked, _) returned proposal {
-            asked == priced and result == report.on_proposal(priced, proposal).with_hires(planned)
+            asked == priced
+              and result == report.on_proposal(priced, proposal, options.top).with_hires(planned)
           }
         }
     }
   }
 
   if options.costs is some(file) {
-    return report_on(load(file, text => sheet.read(text)), options.proposal)
+    return report_on(load(file, text => sheet.read(text)), options.proposal, options.top)
   }
 
   file = options.rates else panic("the options have a plan if they have no costs")
@@ -91,7 +99,7 @@ fn run(options: Options) -> Report {
     return report.on_hires(planned, group)
   }
 
-  report_on(priced, options.proposal).with_hires(planned)
+  report_on(priced, options.proposal, options.top).with_hires(planned)
 }
 
 fn read_plan(text: Str) -> (Plan, Sheet) {
@@ -100,9 +108,9 @@ fn read_plan(text: Str) -> (Plan, Sheet) {
   (planned, priced)
 }
 
-fn report_on(entered: Sheet, proposal: cli.File?) -> Report {
-  file = proposal else return report.on_nucleolus(entered)
-  report.on_proposal(entered, load(file, text => entered.read_proposal(text)))
+fn report_on(entered: Sheet, proposal: cli.File?, top: Top?) -> Report {
+  file = proposal else return report.on_nucleolus(entered, top)
+  report.on_proposal(entered, load(file, text => entered.read_proposal(text)), top)
 }
 
 fn main() -> u8 {

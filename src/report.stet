@@ -8,7 +8,7 @@ import ./payable
 import ./plan { Plan }
 import ./rounding
 import ./sheet { Sheet }
-import ./tables
+import ./tables { Top }
 import ./terms {
   adds_up, every_rounding_overcharges, figures_show_overcharge, is_best_to_pay, is_nucleolus,
   is_solution, overcharges_nobody, rounds, satisfies_nearby,
@@ -30,7 +30,7 @@ const passes =
 // or if the text has no split.
 pub data Report { text: Text, is_satisfying: Bool }
 
-pub fn on_nucleolus(sheet: Sheet) -> Report {
+pub fn on_nucleolus(sheet: Sheet, top: Top? = none) -> Report {
   spec solved = nucleolus.solve(sheet.costs)
   spec exact = solved.split
   spec to_pay = payable.shares(sheet.costs, solved)
@@ -42,7 +42,7 @@ pub fn on_nucleolus(sheet: Sheet) -> Report {
 
   claim result.text.starts_with(verdict_on(sheet, solved, to_pay))
   claim result.text.contains(tables.shares(sheet, to_pay, exact).text())
-  claim result.text.contains(tables.savings(sheet, to_pay).text())
+  claim result.text.contains(tables.savings(sheet, to_pay, top).text())
 
   solution = nucleolus.solve(sheet.costs)
   cents = payable.shares(sheet.costs, solution)
@@ -50,7 +50,7 @@ pub fn on_nucleolus(sheet: Sheet) -> Report {
     text: paragraphs([
       verdict_on(sheet, solution, cents),
       tables.shares(sheet, cents, solution.split).text(),
-      tables.savings(sheet, cents).text(),
+      tables.savings(sheet, cents, top).text(),
     ]),
     is_satisfying: sheet.costs.satisfies_everyone(cents),
   }
@@ -95,14 +95,14 @@ fn verdict_on(sheet: Sheet, solution: Solution, cents: Split) -> Text {
 }
 
 // Tests a proposal, which is in whole cents, and sets it beside the nucleolus.
-pub fn on_proposal(sheet: Sheet, proposal: Split) -> Report {
+pub fn on_proposal(sheet: Sheet, proposal: Split, top: Top? = none) -> Report {
   require proposal.shares.size == sheet.costs.unit_count, proposal.parts_per_cent == 1
   spec solved = nucleolus.solve(sheet.costs)
   spec to_pay = payable.shares(sheet.costs, solved)
   claim result.is_satisfying
     == (adds_up(sheet.costs, proposal) and overcharges_nobody(sheet.costs, proposal))
   claim result.text.starts_with(passes) == result.is_satisfying
-  claim result.text.contains(tables.savings(sheet, proposal).text())
+  claim result.text.contains(tables.savings(sheet, proposal, top).text())
   claim result.text.contains(tables.comparison(sheet, proposal, to_pay).text())
   claim if solved.obstacle is some(cover) { result.text.contains(impossibility(sheet, cover)) }
 
@@ -119,7 +119,7 @@ pub fn on_proposal(sheet: Sheet, proposal: Split) -> Report {
       verdict,
       if solution.obstacle is some(cover) { impossibility(sheet, cover) } else { "" },
       tables.comparison(sheet, proposal, cents).text(),
-      tables.savings(sheet, proposal).text(),
+      tables.savings(sheet, proposal, top).text(),
     ]),
     is_satisfying,
   }
@@ -149,6 +149,7 @@ fn faults(sheet: Sheet, proposal: Split) -> Text {
 }
 
 // Sets out the proof that no split satisfies every group, so that a reader can check it by hand.
+// That takes all of its groups, so --top doesn't cut this table.
 fn impossibility(sheet: Sheet, cover: Cover) -> Text {
   proved require figures_show_overcharge(sheet.costs, cover)
   claim result.starts_with(impossible), result.contains(tables.cover(sheet, cover).text())

@@ -11,17 +11,21 @@ import ./pricing
 import ./sheet { Sheet }
 import ./terms { saved, whole }
 
+// The most groups that the table of savings may list. These limits come from the ticket for --top.
+pub type Top = Int where 1 <= it <= 1000
+
 // Names line up on the left, and numbers on the right.
 pub data Table {
   headings: List<Text>,
   rows: List<List<Text>>,
   alignments: List<unicode.Align> = [:left, :right, :right, :right],
+  footer: Text = "",  // a line to go directly under the rows
 }
 
 // A table with no rows is left out.
 pub fn Table.text(self) -> Text {
   if @rows.is_empty() { return "" }
-  unicode.format_table([@headings] + @rows, @alignments)
+  unicode.format_table([@headings] + @rows, @alignments) + @footer
 }
 
 pub fn shares(sheet: Sheet, cents: Split, exact: Split) -> Table {
@@ -106,10 +110,11 @@ pub fn cover(sheet: Sheet, shown: Cover) -> Table {
   Table { headings: ["Group", "Alone", "Counted", "Total"], rows }
 }
 
-pub fn savings(sheet: Sheet, cents: Split) -> Table {
+// Lists the least happy groups, and counts any others. With no `top`, it lists them all.
+pub fn savings(sheet: Sheet, cents: Split, top: Top?) -> Table {
   spec listed = least_happy_first(sheet, cents)
-  claim result.rows.size == listed.size
-  claim every at, group in listed {
+  claim result.rows.size == if top is some(most) { min(most, listed.size) } else { listed.size }
+  claim every at, group in listed[..result.rows.size] {
     result.rows[at][0] == sheet.label(group)
       and result.rows[at][1] == money(sheet.costs.alone[group])
       and result.rows[at][2] == money(cents.paid_by(group))
@@ -117,8 +122,9 @@ pub fn savings(sheet: Sheet, cents: Split) -> Table {
       and (result.rows[at][4] == "overcharged") == (saved(sheet.costs, cents, group) < 0)
   }
 
+  ranked = least_happy_first(sheet, cents)
   var rows = List<List<Text>>()
-  for group in least_happy_first(sheet, cents) {
+  for group in ranked.first_items(top else ranked.size) {
     amount = sheet.costs.savings(cents, group)
     rows.push([
       sheet.label(group),
@@ -129,7 +135,19 @@ pub fn savings(sheet: Sheet, cents: Split) -> Table {
     ])
   }
 
-  Table { headings: ["Group", "Alone", "Pays", "Saves"], rows }
+  left_out = ranked[rows.size..]
+  overcharged = left_out.count(group => sheet.costs.savings(cents, group) < 0)
+  Table {
+    headings: ["Group", "Alone", "Pays", "Saves"],
+    rows,
+    footer: not_shown(left_out.size, overcharged),
+  }
+}
+
+fn not_shown(group_count: Int, overcharged: Int) -> Text {
+  if group_count == 0 { return "" }
+  warning = if overcharged > 0 { ", {overcharged} overcharged" } else { "" }
+  "Not shown: {group_count.with_noun("more group")}{warning}.\n"
 }
 
 // Lists the groups that could walk away from the bill.

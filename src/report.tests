@@ -217,3 +217,42 @@ test "the printed hires meet each need at the least price, and add up to the gro
   expect rows.size == next + 1 and rows[next][0] == "In all" and cents_in(rows[next][1]) == total
   expect pricing.sheet_for(planned).costs.alone[group] == total
 }
+
+// Checks that `cut` is `full`, but for the groups after the first `top`, which it counts.
+fn expect_cut(full: Report, cut: Report, top: Top) {
+  rows = rows_under("Saves", full.text)
+  if rows.size <= top {
+    expect cut == full
+    return
+  }
+
+  expect cut.is_satisfying == full.is_satisfying
+
+  // The savings come last, so this covers the verdict, any faults or proof, and the shares.
+  before = full.text.split_text("\n\n").list()
+  after = cut.text.split_text("\n\n").list()
+  expect after[..after.size - 1] == before[..before.size - 1]
+
+  left_out = rows.size - top
+  overcharged = rows[top..].count(row => row.has("overcharged"))
+  var line = "Not shown: {left_out} more {if left_out == 1 { "group" } else { "groups" }}"
+  if overcharged > 0 { line.add(", {overcharged} overcharged") }
+  expect rows_under("Saves", cut.text) == rows[..top] + [["{line}."]]
+}
+
+test "--top only cuts the savings, and counts what it leaves out" (
+  sample: Sample,
+  nudges: [Nudge; 7],
+  drawn: u8,
+) {
+  costs = sample.costs()
+  sheet = sheet_of(costs)
+  best = payable.shares(costs, nucleolus.solve(costs)).shares
+  proposal = Split { shares: List.filled_by(best.size, unit => best[unit] + nudges[unit]) }
+  split = on_nucleolus(sheet)
+  tested = on_proposal(sheet, proposal)
+  for top in [1, 1 + Int(drawn) % 2.pow(costs.unit_count)] {
+    expect_cut(split, on_nucleolus(sheet, top), top)
+    expect_cut(tested, on_proposal(sheet, proposal, top), top)
+  }
+}

@@ -90,6 +90,13 @@ mv out costs
 expect_exit 0 "$PROGRAM" costs
 { cat out; echo; "$PROGRAM" --rates plan --hire 'U0 + U1 + U2 + U3 + U4 + U5 + U6'; } | cmp - planned
 
+# --top swaps the last 122 of its 126 groups for one line, and keeps all of its hires.
+expect_exit 0 "$PROGRAM" --rates plan --top 4
+[ "$(sed -n 18p out)" = 'Not shown: 122 more groups.' ]
+[ "$(head -n 12 out)" = "$(head -n 12 planned)" ]
+[ "$(tail -n +19 out)" = "$(tail -n +140 planned)" ]
+"$PROGRAM" --rates plan --top 1000 | cmp - planned
+
 # Output that's lost mustn't look like a verdict. Only some systems have a device that's always full.
 if [ -c /dev/full ]; then
   expect_exit 3 sh -c '"$PROGRAM" generators > /dev/full'
@@ -101,3 +108,4 @@ expect_text err 'no such file or folder'
 
 expect_exit 0 "$PROGRAM" --help
 expect_text out usage
+expect_text out '--top N'

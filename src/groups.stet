@@ -28,6 +28,7 @@ pub fn members(group: Group) -> List<Unit> {
 // Lists every group as people would: the single units, then the pairs, and so on up to everyone.
 pub fn by_size(unit_count: UnitCount) -> List<Group> {
   claim every group in 1..1 << unit_count { result.has(group) }
+  claim is_permutation(result, range_list(1, 1 << unit_count))
 
   var all = List<Group>()
   for group in 1..=everyone(unit_count) { all.push(group) }

@@ -9,7 +9,7 @@ import ./hiring { Offer }
 import ./plan { Plan }
 import ./pricing
 import ./sheet { Sheet }
-import ./terms { saved, whole }
+import ./terms { overcharged_count, saved, whole }
 
 // The most groups that the table of savings may list. These limits come from the ticket for --top.
 pub type Top = Int where 1 <= it <= 1000
@@ -24,6 +24,8 @@ pub data Table {
 
 // A table with no rows is left out.
 pub fn Table.text(self) -> Text {
+  claim @rows.is_empty() or result.ends_with(@footer)
+
   if @rows.is_empty() { return "" }
   unicode.format_table([@headings] + @rows, @alignments) + @footer
 }
@@ -122,6 +124,19 @@ pub fn savings(sheet: Sheet, cents: Split, top: Top?) -> Table {
       and (result.rows[at][4] == "overcharged") == (saved(sheet.costs, cents, group) < 0)
   }
 
+  // Every group that could walk away has a row or is counted under them, and every overcharged one
+  // is marked or counted.
+  claim any hidden: Int {
+    any hidden_overcharged: Int {
+      result.rows.size + hidden == whole(sheet.costs) - 1
+        and result.rows.count(row => row.get(4) == "overcharged") + hidden_overcharged
+          == overcharged_count(sheet.costs, cents)
+        and result.footer == not_shown(hidden, hidden_overcharged)
+    }
+  }
+
+  claim result.text().ends_with(result.footer)
+
   ranked = least_happy_first(sheet, cents)
   var rows = List<List<Text>>()
   for group in ranked.first_items(top else ranked.size) {
@@ -137,6 +152,20 @@ pub fn savings(sheet: Sheet, cents: Split, top: Top?) -> Table {
 
   left_out = ranked[rows.size..]
   overcharged = left_out.count(group => sheet.costs.savings(cents, group) < 0)
+  prove rows.size + left_out.size == whole(sheet.costs) - 1
+  proof permutation_filter(
+    ranked,
+    range_list(1, whole(sheet.costs)),
+    group => saved(sheet.costs, cents, group) < 0,
+  )
+  prove rows.count(row => row.get(4) == "overcharged")
+    == ranked[..rows.size].count(group => saved(sheet.costs, cents, group) < 0)
+  prove ranked.count(group => saved(sheet.costs, cents, group) < 0)
+    == overcharged_count(sheet.costs, cents)
+  prove overcharged == left_out.count(group => saved(sheet.costs, cents, group) < 0)
+  prove ranked == ranked[..rows.size] + left_out
+  prove rows.count(row => row.get(4) == "overcharged") + overcharged
+    == overcharged_count(sheet.costs, cents)
   Table {
     headings: ["Group", "Alone", "Pays", "Saves"],
     rows,
@@ -145,6 +174,12 @@ pub fn savings(sheet: Sheet, cents: Split, top: Top?) -> Table {
 }
 
 fn not_shown(group_count: Int, overcharged: Int) -> Text {
+  claim result.is_empty() == (group_count == 0)
+  claim if group_count != 0 {
+    result.starts_with("Not shown: {group_count.with_noun("more group")}")
+      and (overcharged <= 0 or result.ends_with(", {overcharged} overcharged.\n"))
+  }
+
   if group_count == 0 { return "" }
   warning = if overcharged > 0 { ", {overcharged} overcharged" } else { "" }
   "Not shown: {group_count.with_noun("more group")}{warning}.\n"
@@ -153,6 +188,7 @@ fn not_shown(group_count: Int, overcharged: Int) -> Text {
 // Lists the groups that could walk away from the bill.
 pub fn least_happy_first(sheet: Sheet, cents: Split) -> List<Group> {
   claim every group in 1..whole(sheet.costs) { result.has(group) }
+  claim is_permutation(result, range_list(1, whole(sheet.costs)))
   claim every at in 1..result.size {
     saved(sheet.costs, cents, result[at - 1]) <= saved(sheet.costs, cents, result[at])
   }

@@ -29,6 +29,10 @@ pub spec fn overcharges_nobody(costs: Costs, split: Split) -> Bool {
   every group in 1..whole(costs) { saved(costs, split, group) >= 0 }
 }
 
+pub spec fn overcharged_count(costs: Costs, split: Split) -> Int {
+  range_list(1, whole(costs)).count(group => saved(costs, split, group) < 0)
+}
+
 // A change to each unit's share. Only its direction matters, so whole numbers cover every fraction.
 pub spec data Change { amounts: List<Int> }
 

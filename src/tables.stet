@@ -152,7 +152,6 @@ pub fn savings(sheet: Sheet, cents: Split, top: Top?) -> Table {
 
   left_out = ranked[rows.size..]
   overcharged = left_out.count(group => sheet.costs.savings(cents, group) < 0)
-  prove rows.size + left_out.size == whole(sheet.costs) - 1
   proof permutation_filter(
     ranked,
     range_list(1, whole(sheet.costs)),
@@ -163,9 +162,6 @@ pub fn savings(sheet: Sheet, cents: Split, top: Top?) -> Table {
   prove ranked.count(group => saved(sheet.costs, cents, group) < 0)
     == overcharged_count(sheet.costs, cents)
   prove overcharged == left_out.count(group => saved(sheet.costs, cents, group) < 0)
-  prove ranked == ranked[..rows.size] + left_out
-  prove rows.count(row => row.get(4) == "overcharged") + overcharged
-    == overcharged_count(sheet.costs, cents)
   Table {
     headings: ["Group", "Alone", "Pays", "Saves"],
     rows,

@@ -116,6 +116,27 @@ The report is the same as for a costs file, also with `--test`, and is followed 
 - `--hire "Main + Stunts"` prints only that table, for any group, so a producer can check a cost.
 - `--costs` prints only a costs file, to edit when a real quote differs.
 
+## Keeping a long report short
+With seven units, the table of savings has 126 groups. `--top N` keeps its first N, which are the least happy, and counts the rest:
+
+    $ out/split-bill examples/harbor.txt --top 2
+    With these shares, no group pays more than it would alone.
+
+    Unit            Share  Before rounding
+    Main         6,833.34         6,833.33  + 1/3 cent
+    Second       4,333.33         4,333.33  + 1/3 cent
+    Stunts       3,833.33         3,833.33  + 1/3 cent
+    Whole bill  15,000.00
+
+    Group              Alone       Pays   Saves
+    Main + Second  12,000.00  11,166.67  833.33
+    Main + Stunts  11,500.00  10,666.67  833.33
+    Not shown: 4 more groups.
+
+If any of those are overcharged, the line says so, as in `Not shown: 5 more groups, 2 overcharged.`
+
+N is from 1 to 1000. It works with `--rates` and `--test`, but not with `--hire` or `--costs`. Nothing else in the report changes. In particular, the groups that prove that no split can satisfy every group are all shown, even if there are more than N, since the proof needs each of them. There are at most seven.
+
 ## Exit codes
 The exit code is 0 if the printed or proposed split adds up and overcharges no group, and 1 if it doesn't. `--hire` and `--costs` print no split, and give 0. It's 2 for wrong input, and 3 if the output couldn't be written. A closed pipe, as with `| head`, ends it quietly, and a shell shows 141.
 
@@ -135,7 +156,9 @@ The claims are stated in the terms of src/terms.stet and, for plans, src/hire_te
 - The shares in the report are that best rounding, unless every rounding overcharges a group and such a nearby split doesn't. Then they're the nearest of those splits, and the report says that they've moved further. Either way they add up to the bill, and each is beside its unit's name.
 - The report says that no group pays more than it would alone exactly when that's true of those shares. It says that no split can satisfy every group exactly when that's true, and then shows the checked groups, costs and counts. If the exact shares overcharge no group and the printed ones do, it says that every rounding overcharges one, and it only says that if it's so.
 - A proposal passes exactly when it adds up to the bill and no group pays more than it would alone.
-- The table of savings leaves out no group that could walk away, and has the least happy first. It has what each pays and saves, and marks just those that are overcharged.
+- Without `--top`, the table of savings lists each group that could walk away once, with the least happy first. It has what each pays and saves, and marks just those that are overcharged.
+- With `--top N`, it has the first N of those rows, or all of them if there are no more. A line under it counts just the groups that are left out, and gives the number of those that are overcharged if there are any.
+- What's said here of the shares, the verdict, the groups that prove an overcharge and the exit code holds with any `--top` or none.
 - Once a sheet's lines have been read and its names matched, it's only accepted if every group has exactly one line, whose amount is then its cost. Each share in a proposal likewise comes from its unit's line.
 - Unless the output can't be written, the whole report is printed, and the exit code is 0 or 1 by its verdict. A file that's refused gives 2, and no report.
 
@@ -155,4 +178,5 @@ The claims are stated in the terms of src/terms.stet and, for plans, src/hire_te
 - That a plan gets the same split as the file that `--costs` prints for it. Tests feed that file back in, for generated plans and the largest one.
 - The order of the table of hires, and how a hire's pieces are written. On generated plans, tests read the table back and compare it with a plain search.
 - How an amount or a group's name is written, and how a table is laid out. So are the other sentences and figures, such as "Before rounding", "Total", "Difference" and a proposal's list of faults. On generated sheets, tests read the printed reports back and check their figures against the costs.
+- That `--top` leaves the rest of the report the same to the letter, such as a proposal's list of faults. On generated sheets, tests compare the report with the full one. The full wording of the "Not shown" line, and which uses of `--top` are refused, are only tested too.
 - That a proof of an overcharge is short, with no more groups than there are units.

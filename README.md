@@ -141,42 +141,53 @@ N is from 1 to 1000. It works with `--rates` and `--test`, but not with `--hire`
 The exit code is 0 if the printed or proposed split adds up and overcharges no group, and 1 if it doesn't. `--hire` and `--costs` print no split, and give 0. It's 2 for wrong input, and 3 if the output couldn't be written. A closed pipe, as with `| head`, ends it quietly, and a shell shows 141.
 
 ## What's proved
-The claims are stated in the terms of src/terms.stet and, for plans, src/hire_terms.stet. They cover the runs that end without a panic.
+The proofs cover runs that end without a panic. They start once a file's lines have been read and its names matched, and they stop at the contents of each table's cells. Reading the files and laying out the tables are only tested. The claims are stated in the terms of src/terms.stet and, for plans, src/hire_terms.stet.
 
-**Checked on every call, by checks that are proved right.** The solver itself isn't proved. It hands over evidence, and the command stops with a panic if that doesn't hold up. So any answer that it gives keeps these rules:
+**Checked on every run, by checks that are proved right.** The solver that finds the exact shares isn't proved. It hands over evidence, and the command stops with a panic if that doesn't hold up. So any answer that it gives keeps these rules:
 - Before rounding, no other split can help a group without hurting one that's no happier.
 - Units that affect every cost identically get equal shares before rounding.
 - Either the exact shares overcharge no group, or every split overcharges one of the groups that are given as the proof.
-- That proof's figures hold up: every unit is counted just as often as it says, and the groups' counted costs come to less than that many bills. It lists only groups that the exact shares overcharge the most.
-- There's a rounding that adds up to the bill, with each share less than a cent from the exact one.
+- That proof's figures hold up: every unit is counted equally often, and the groups' counted costs come to less than that many bills. It lists only groups that the exact shares overcharge the most.
+- The exact shares have a *rounding*: whole cents that add up to the bill, each less than a cent from the exact share.
 
-**Proved outright, given the solver's checked answer:**
-- No other such rounding has a smaller worst overcharge. Of those that are as good, none is nearer to the exact shares. In a tie, the first unit pays an odd cent if it can, then the second, and so on.
-- If any whole cents that are each less than five cents from the exact shares add up to the bill and satisfy every group, the shares in the report do too.
-- The shares in the report are that best rounding, unless every rounding overcharges a group and such a nearby split doesn't. Then they're the nearest of those splits, and the report says that they've moved further. Either way they add up to the bill, and each is beside its unit's name.
-- The report says that no group pays more than it would alone exactly when that's true of those shares. It says that no split can satisfy every group exactly when that's true, and then shows the checked groups, costs and counts. If the exact shares overcharge no group and the printed ones do, it says that every rounding overcharges one, and it only says that if it's so.
-- A proposal passes exactly when it adds up to the bill and no group pays more than it would alone.
-- Without `--top`, the table of savings lists each group that could walk away once, with the least happy first. It has what each pays and saves, and marks just those that are overcharged.
-- With `--top N`, it has the first N of those rows, or all of them if there are no more. A line under it counts just the groups that are left out, and gives the number of those that are overcharged if there are any.
-- What's said here of the shares, the verdict, the groups that prove an overcharge and the exit code holds with any `--top` or none.
-- Once a sheet's lines have been read and its names matched, it's only accepted if every group has exactly one line, whose amount is then its cost. Each share in a proposal likewise comes from its unit's line.
+**Proved about the shares, given the solver's checked answer:**
+- The printed shares add up to the bill, and each is beside its unit's name.
+- They're normally the best rounding, which is the one whose worst overcharge is smallest. In a tie, it's the nearest to the exact shares. If that ties too, the first unit pays an odd cent if it can, then the second, and so on.
+- There's one exception. If every rounding overcharges a group, but moving each share by less than five cents can satisfy them all, the printed shares are the nearest that do.
+
+**Proved about the verdict, without `--test`:**
+- It says that no group pays more than it would alone exactly when that's true of the printed shares.
+- It says that no split can satisfy every group exactly when that's true, and then shows the checked groups, costs and counts.
+- If the exact shares overcharge no group and the printed ones do, it says that every rounding overcharges one. It only says that if it's so.
+- If the shares have moved further than rounding, it says so.
+
+**Proved about a proposal, with `--test`:**
+- It passes exactly when it adds up to the bill and no group pays more than it would alone.
+- The "Nucleolus" column has the shares that a run without `--test` prints. This report doesn't say if they've moved further than rounding.
+- If no split can satisfy every group, the report says so, and shows the groups that prove it. That it never says this wrongly is only tested.
+
+**Proved about either report:**
+- A costs file is only accepted if every group has exactly one line, whose amount is then its cost. Each share in a proposal comes from its unit's line.
+- The table of savings lists each group that could walk away once, with the least happy first. It has what each pays and saves, and marks just those that are overcharged.
+- `--top N` keeps the first N of those rows. If any groups are left out, a line under the table counts them, and those of them that are overcharged. The rules on the shares, the verdict and the exit code hold with any `--top` or none.
 - Unless the output can't be written, the whole report is printed, and the exit code is 0 or 1 by its verdict. A file that's refused gives 2, and no report.
 
-**Proved outright, for a plan:**
-- Once its lines have been read and its names matched, each item has just the offers and needs that its lines give. It's only accepted if every item has a line for every unit, and one price for each size.
+**Proved about a plan:**
+- Each item has just the offers and needs that its lines give. A plan is only accepted if every item has a line for every unit, and one price for each size.
 - A group's need on a day is the sum of its units' needs, or the largest if the item is shared.
 - What a group is said to hire meets that need, and no hire that does is cheaper. Of those that cost the same, none has fewer pieces, and then none has more of the largest size, and so on.
-- The table of hires leaves out no item on a day that the group needs it. Each row's cost is the price of its pieces, and the rows add up to the "In all" figure, which is the group's cost in the split.
+- A group's table of hires leaves out no item on a day that the group needs it. Each row's cost is the price of its pieces, and the rows add up to the "In all" figure, which is the group's cost in the split.
 - Working out the costs fails exactly when some group's is above the largest amount.
-- The report and exit code are those for a sheet of those costs, also with `--test`, and the report ends with the table for all the units. `--hire` prints the table for the group that's named.
+- The report and exit code are those for a costs file with those costs, also with `--test`.
+- The report ends with the table of hires for all the units, and `--hire` prints the one for the group that you name. It's proved that each is some group's table from your plan, but only tested that it's the right group's.
 
 **Only tested:**
 - That the solver and the rounding always reach an answer, with up to seven units and costs up to the largest amount. The rounding and the search near it are also compared with plain versions.
 - That five cents is far enough to search, on generated sheets that whole cents only just satisfy.
 - That valid files are accepted, and the steps from a file to its lines: which file is read, its names and amounts, and which names match.
-- The steps from a plan to its lines: its headings, sizes, needs and prices, which item a line belongs to, and the order of the units. So are its other refusals, and which options go together.
+- The steps from a plan to its lines: its headings, sizes, needs and prices, which item a line belongs to, and the order of the units. The same goes for its other refusals, and for which options go together.
 - That a plan gets the same split as the file that `--costs` prints for it. Tests feed that file back in, for generated plans and the largest one.
 - The order of the table of hires, and how a hire's pieces are written. On generated plans, tests read the table back and compare it with a plain search.
-- How an amount or a group's name is written, and how a table is laid out. So are the other sentences and figures, such as "Before rounding", "Total", "Difference" and a proposal's list of faults. On generated sheets, tests read the printed reports back and check their figures against the costs.
+- How an amount or a group's name is written, and how a table is laid out. The same goes for the other sentences and figures, such as "Before rounding", "Total", "Difference" and a proposal's list of faults. On generated sheets, tests read the printed reports back and check their figures against the costs.
 - That `--top` leaves the rest of the report the same to the letter, such as a proposal's list of faults. On generated sheets, tests compare the report with the full one. The full wording of the "Not shown" line, and which uses of `--top` are refused, are only tested too.
 - That a proof of an overcharge is short, with no more groups than there are units.

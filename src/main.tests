@@ -814,3 +814,19 @@ test "a wrong use of --top is refused, in a message that names it" with scenario
     expect run_command(options) == refusal("{message} (see --help)")
   })
 }
+
+test "a heading that might mean shared is refused, and isn't billed as unshared" with scenarios {
+  malformed = "expected an item, as in [Power] or [Security] shared"
+  unmarked = "the item's name has the word \"shared\": "
+    + "mark the item, as in [Security] shared, or take the word out"
+  (heading, message) = each(
+    ("[Security] shared [night]", malformed),
+    ("[Security] shared  # see quote [2]", malformed),
+    ("[Security] [shared]", malformed),
+    ("[Security (shared)]", unmarked),
+    ("[Security (Shared)]", unmarked),
+  )
+
+  text = harbor_plan.utf8_lossy().replace("[Security] shared", heading)
+  with_tool(() => { expect run_on_plan(text) == refusal("plan:9: {message}") })
+}

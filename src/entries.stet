@@ -85,9 +85,10 @@ pub fn read_amount(amount: Str, line: Int) -> Int {
 
 // Two names are the same unit's if they have the same key. Text that's pasted from a document can
 // bring odd spaces and invisible characters with it, and nobody could see that those differ.
-pub fn name_key(name: Str) -> Text {
-  visible = unicode.split_where(name, char => unicode.is_default_ignorable(char)).join("")
-  unicode.name_key(single_spaced(visible))
+pub fn name_key(name: Str) -> Text { unicode.name_key(single_spaced(visible(name))) }
+
+pub fn visible(text: Str) -> Text {
+  unicode.split_where(text, char => unicode.is_default_ignorable(char)).join("")
 }
 
 pub fn single_spaced(text: Str) -> Text { unicode.words(text).join(" ") }

@@ -21,7 +21,7 @@ pub data Section {
   is_shared: Bool,
   offers: List<OfferLine> = [],
   needs: List<NeedLine> = [],
-}
+} where is_shared or not says_shared(name)
 
 pub fn Section.mistake(self, message: Str) -> Mistake { Mistake { message, line: @line } }
 
@@ -64,6 +64,15 @@ fn read_heading(text: Str, line: Int) -> Section {
   }
 
   Section { line, name, is_shared }
+}
+
+// Returns true if a name has the word "shared", in any case. An invisible character can't hide the
+// word, whether it's inside it or is all that parts it from the next.
+fn says_shared(name: Str) -> Bool {
+  [name, entries.visible(name)].any(spelling => {
+    words = unicode.split_where(spelling, char => not unicode.is_letter(char))
+    words.any(word => unicode.equals_no_case(word, "shared"))
+  })
 }
 
 fn read_offer(text: Str, line: Int) -> OfferLine {

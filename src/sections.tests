@@ -75,3 +75,48 @@ test "other mistakes are named, with their line" {
 
   expect read("[Power]\n{text}") fails Mistake { line: 2, message }
 }
+
+// Returns every list of up to `most` of these pieces.
+fn arrangements(pieces: [Text], most: Int) -> List<List<Text>> {
+  if most == 0 { return [[]] }
+  [[]] + arrangements(pieces, most - 1).flat_map(rest => pieces.map(piece => [piece] + rest))
+}
+
+// Returns true if one of the pieces is "shared", with no letter directly before or after it.
+fn has_the_word(pieces: [Text]) -> Bool {
+  shape = pieces.map(piece => match piece {
+    "shared" | "ShareD" => "w"
+    "é" => "a"
+    else => " "
+  })
+
+  shape.join("").words().has("w")
+}
+
+// The rule for a heading, given the pieces after its first bracket. Returns the item's name and
+// whether it's shared, or none if the heading is refused.
+fn plain_heading(pieces: [Text]) -> (Text, Bool)? {
+  prefixes = List.filled_by(pieces.size, at => pieces[..at + 1].join(""))
+  end = try prefixes.find_where(prefix => prefix.count("]") > prefix.count("["))
+  name = pieces[..end].join("").words().list().join(" ")
+  mark = pieces[end + 1..].join("")
+  if name.is_empty() { return none }
+  if mark.trim() == "shared" { return (name, true) }
+  if mark.is_blank() and not has_the_word(pieces) { (name, false) } else { none }
+}
+
+test "every short heading is read by the rule, and none that says shared is unshared" {
+  for pieces in arrangements(["[", "]", " ", "2", "é", "shared", "ShareD"], 5) {
+    heading = "[{pieces.join("")}"
+    found = read(heading) catch _ { [] }
+    expect found.all(section => section.is_shared or not has_the_word(pieces))
+    expect found.first().map(section => (section.name, section.is_shared)) == plain_heading(pieces)
+  }
+}
+
+test "an invisible character doesn't hide the word shared" {
+  name = each("Guards sha?red", "Guards ?shared?", "Guards?shared", "Shared?guards")
+    .replace("?", each("\u{ad}", "\u{200b}", "\u{2060}", "\u{feff}"))
+  expect read("[{name}]") fails Mistake { line: 1, .. }
+  expect read("[{name}] shared")[0].is_shared
+}

@@ -16,6 +16,7 @@
 10. No need or price is guessed.
 11. `--top` never changes a share, a verdict or the exit code.
 12. Every group that's left out of a table is counted in the line under it, and so is every overcharged one.
+13. An item whose heading has the word "shared" is never billed as unshared.
 
 ## Other rules
 - At most seven units share a bill, and an eighth is refused.
@@ -46,7 +47,8 @@
 - Sizes are 1 to 10000 and needs 0 to 10000, as whole numbers without commas. A price can be 0, but not negative.
 - A unit's line has at least one day, and as many as the item's first such line.
 - An item can't be repeated, and nor can a size or a unit within one.
-- Any line with `=` is a unit's, even if it starts with a bracket. An item's name runs to the last `]` on its line. `shared` and `for` are written in lower case.
+- Any line with `=` is a unit's, even if it starts with a bracket. `shared` and `for` are written in lower case.
+- An invisible character doesn't hide the word "shared" in an item's name. The name has the word if it's there either with those characters or without them.
 - A mistake in an item as a whole, such as a missing offer or unit, names the item's own line.
 - If any group's cost is above the largest amount, the plan is refused, even for `--hire` of a cheaper group.
 - The table of hires has a row for each item and day with a need above 0, and lists the largest pieces first. Its days, needs, counts and sizes have no commas.

@@ -89,6 +89,8 @@ In place of the costs, `--rates` takes a plan of the suppliers' rates and each u
 
 An item starts with its name in brackets, and its lines follow in any order. `100 for 900.00` offers pieces of size 100, as many as wanted, at that price each per day. A line with `=` gives one unit's need on each day, from day 1. Every item lists all of the first item's units, but items may differ in their number of days, so a one-off fee has one. Sizes are 1 to 10000 and needs 0 to 10000, written without commas.
 
+An item's name ends at the `]` that pairs with its opening `[`, so `[Lens [50mm]]` is good. Only `shared` may follow it. Unless the item is marked like that, its name can't have the word "shared", in any case, with no letter directly before or after it. So `[Security (shared)]` is refused, while `[Unshared power]` and `[Shared guards] shared` are good.
+
 Each day, a group needs the sum of its units' needs, or only the largest if the item is `shared`. It hires the cheapest pieces whose sizes add up to at least that. In a tie it takes the fewest pieces, then the most of the largest size, then of the next. Its cost is the total over all items and days.
 
 The report is the same as for a costs file, also with `--test`, and is followed by what all the units hire together:

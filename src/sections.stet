@@ -51,7 +51,7 @@ pub fn read(text: Str) -> List<Section> {
 }
 
 fn read_heading(text: Str, line: Int) -> Section {
-  (inside, after) = text.trim_prefix("[").cut_last(']')
+  (inside, after) = cut_at_closing_bracket(text.trim_prefix("["))
   is_shared = match after.map(mark => unicode.trim(mark)) {
     some("") => false
     some("shared") => true
@@ -63,11 +63,31 @@ fn read_heading(text: Str, line: Int) -> Section {
     fail Mistake { line, message: "an item's name is missing" }
   }
 
+  if not is_shared and says_shared(name) {
+    fail Mistake {
+      line,
+      message: "the item's name has the word \"shared\": "
+        + "mark the item, as in [Security] shared, or take the word out",
+    }
+  }
+
   Section { line, name, is_shared }
 }
 
+// Cuts the text at the first `]` that doesn't pair with a `[` in it.
+fn cut_at_closing_bracket(text: Str) -> (Str, Str?) {
+  var depth = 0
+  for at, byte in text.bytes {
+    if byte == '[' { depth += 1 }
+    if byte == ']' { depth -= 1 }
+    if depth < 0 { return (text[..at], text[at + 1..]) }
+  }
+
+  (text, none)
+}
+
 // Returns true if a name has the word "shared", in any case. An invisible character can't hide the
-// word, whether it's inside it or is all that parts it from the next.
+// word, either by splitting it or by standing in for the space beside it.
 fn says_shared(name: Str) -> Bool {
   [name, entries.visible(name)].any(spelling => {
     words = unicode.split_where(spelling, char => not unicode.is_letter(char))

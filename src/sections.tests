@@ -22,8 +22,8 @@ test "each line goes to the item above it" {
 }
 
 test "a name can have brackets in it, or look like another kind of line" {
-  [section] = read("[Lens [wide] shared]\n[B] = 1\n1 for 2 = 3") else panic("there's one heading")
-  expect section.name == "Lens [wide] shared" and not section.is_shared
+  [section] = read("[Lens [wide] kit]\n[B] = 1\n1 for 2 = 3") else panic("there's one heading")
+  expect section.name == "Lens [wide] kit" and not section.is_shared
   expect section.needs.map(need => need.name) == ["[B]", "1 for 2"]
 }
 
@@ -52,8 +52,14 @@ test "other mistakes are named, with their line" {
   neither = "expected an offer, as in 100 for 900.00, or a unit's needs, as in Main = 180 180"
   (text, message) = each(
     ("[Water", heading),
+    ("[Lens [50mm]", heading),
     ("[Water] share", heading),
     ("[Water] shared # by all", heading),
+    (
+      "[Lens [wide] shared]",
+      "the item's name has the word \"shared\": "
+        + "mark the item, as in [Security] shared, or take the word out",
+    ),
     ("[ \u{200b}] shared", "an item's name is missing"),
     ("[Wa\u{1b}[31mter]", "the line has a control character in it"),
     ("[A = 5]", "expected a need from 0 to 10000, with no commas, but found \"5]\""),

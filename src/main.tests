@@ -830,3 +830,15 @@ test "a heading that might mean shared is refused, and isn't billed as unshared"
   text = harbor_plan.utf8_lossy().replace("[Security] shared", heading)
   with_tool(() => { expect run_on_plan(text) == refusal("plan:9: {message}") })
 }
+
+test "an empty cell is refused, and doesn't move the later days forward" with scenarios {
+  power = "[Power]\n100 for 900.00\n250 for 1,800.00"
+  with_tool(() => {
+    expect run_on_plan("{power}\nMain =\t150\t\t150\nSecond =\t\t90\t90\n") == refusal(
+      "plan:4: a tab has no need after it: write 0 for a day with no need, or take the tab out"
+    )
+
+    filled = run_on_plan("{power}\nMain =\t150\t0\t150\nSecond =\t0\t90\t90\n")
+    expect filled.exit_code == 0 and filled.stdout.contains("\nWhole bill  4,500.00\n")
+  })
+}

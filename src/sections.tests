@@ -126,3 +126,16 @@ test "an invisible character doesn't hide the word shared" {
   expect read("[{name}]") fails Mistake { line: 1, .. }
   expect read("[{name}] shared")[0].is_shared
 }
+
+test "each cell of a pasted row is its own day's need, or the row is refused" {
+  (start, end) = (each("Main =", "\tMain\t\t= "), each("", "\n", "\r\n", "\r"))
+  for cells in arrangements(["", " ", "\u{a0}", "0", "150", " 9 "], 4) {
+    text = "[Power]\n{start}{cells.map(cell => "\t{cell}").join("")}{end}"
+    by_day = cells.filter_map(cell => cell.trim().to_int())
+    if by_day.size == cells.size and not cells.is_empty() {
+      expect read(text)[0].needs[0].by_day.map(need => Int(need)) == by_day
+    } else {
+      expect read(text) fails Mistake { line: 2, .. }
+    }
+  }
+}

@@ -17,6 +17,7 @@
 11. `--top` never changes a share, a verdict or the exit code.
 12. Every group that's left out of a table is counted in the line under it, and so is every overcharged one.
 13. An item whose heading has the word "shared" is never billed as unshared.
+14. An empty cell between tabs never moves a need to another day.
 
 ## Other rules
 - At most seven units share a bill, and an eighth is refused.

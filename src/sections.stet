@@ -40,7 +40,8 @@ pub fn read(text: Str) -> List<Section> {
     edit section = sections.last()
       else fail Mistake { line, message: "expected an item first, as in [Power]" }
 
-    if content.cut('=') is (name, some(needs)) {
+    // Needs are read as they were written, since the content has lost its tabs.
+    if written.cut('=') is (name, some(needs)) {
       section.needs.push(read_needs(name, needs, line))
     } else {
       section.offers.push(read_offer(content, line))
@@ -115,6 +116,14 @@ fn read_needs(unit: Str, needs: Str, line: Int) -> NeedLine {
   by_day = unicode.words(needs).map(number => read_quantity(number, "need", 0, line))
   if by_day.is_empty() {
     fail Mistake { line, message: "expected a need for each day, as in Main = 180 180" }
+  }
+
+  // In a row from a spreadsheet, each tab starts a cell. Skipping one would move the later days.
+  if needs.split('\t').list()[1..].any(cell => unicode.trim(cell).is_empty()) {
+    fail Mistake {
+      line,
+      message: "a tab has no need after it: write 0 for a day with no need, or take the tab out",
+    }
   }
 
   NeedLine { line, name, by_day }

@@ -842,3 +842,19 @@ test "an empty cell is refused, and doesn't move the later days forward" with sc
     expect filled.exit_code == 0 and filled.stdout.contains("\nWhole bill  4,500.00\n")
   })
 }
+
+test "a need with a space between its thousands is refused, where that shows" with scenarios {
+  odd_space = "an unusual space, such as a no-break one, is between two needs: "
+    + "write a need with no space in it, as in 1200, and plain spaces or tabs between days"
+  leading_zero = "the need 050 starts with 0: "
+    + "write a need with no space in it or 0 before it, as in 1050 or 50"
+  (needs, message) = each(
+    ("Main = 1\u{202f}200\nSecond = 1\u{202f}150", "plan:3: {odd_space}"),
+    ("Main = 1\u{202f}050\nSecond = 1\u{202f}200", "plan:3: {odd_space}"),
+    ("Main = 1 200\nSecond = 1 050", "plan:4: {leading_zero}"),
+  )
+
+  with_tool(() => {
+    expect run_on_plan("[Meals]\n1 for 12.00\n{needs}\n") == refusal(message)
+  })
+}

@@ -139,3 +139,33 @@ test "each cell of a pasted row is its own day's need, or the row is refused" {
     }
   }
 }
+
+// The rule for needs with no tabs, which are each written as the number is normally printed.
+fn plain_needs(written: Str) -> List<Int>? {
+  words = unicode.trim(written).split(' ').filter(word => not word.is_empty())
+  needs = words.filter_map(word => word.to_int()).filter(need => need <= 10_000)
+  if words.is_empty() or needs.map(need => "{need}").join(" ") != words.join(" ") { return none }
+  needs
+}
+
+test "every short line of digits and spaces is read by the rule, or is refused" {
+  for pieces in arrangements(["0", "7", " ", "\u{202f}"], 7) {
+    written = pieces.join("")
+    found = read("[Meals]\nMain ={written}") catch _ { [] }
+    expect found.first().map(section => section.needs[0].by_day.map(need => Int(need)))
+      == plain_needs(written)
+  }
+}
+
+test "no space but a plain one or a tab makes two days of one need" {
+  for code in u32(0)..0x1_0000 {
+    char = Char.of(code) else continue
+    if char is ' ' | '\t' or not (char.is_space() or unicode.is_default_ignorable(char)) {
+      continue
+    }
+
+    for gap in ["{char}", " {char}", "{char}\t", "\t{char} "] {
+      expect read("[Meals]\nMain = 1{gap}200") fails Mistake { .. }
+    }
+  }
+}

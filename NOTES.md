@@ -46,6 +46,7 @@
 - Each day, a group needs the sum of its units' needs, or only the largest if the item is `shared`. It hires the cheapest pieces whose sizes add up to at least that. In a tie it takes the fewest pieces, then the most of the largest size, then of the next. Its cost is the total over all items and days.
 - The units are the first item's, in its order and as it spells them. Every item has an offer, and one line for each of those units and no others.
 - Sizes are 1 to 10000 and needs 0 to 10000, as whole numbers without commas. A price can be 0, but not negative.
+- Any kind of space can come before a unit's first need or after its last. A size can have zeros before it, though a need can't.
 - A unit's line has at least one day, and as many as the item's first such line.
 - An item can't be repeated, and nor can a size or a unit within one.
 - Any line with `=` is a unit's, even if it starts with a bracket. `shared` and `for` are written in lower case.

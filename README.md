@@ -93,6 +93,8 @@ An item's name ends at the `]` that pairs with its opening `[`, so `[Lens [50mm]
 
 Needs can be pasted from a spreadsheet, with 0 for a day with no need. After a unit's `=`, every tab has to be followed by a need before the next tab or the line's end, so an empty cell is refused, even if it's the last. But an empty cell can't be seen once its tab is lost, as when an editor turns tabs into spaces, or the row's first cell is empty and has no tab before it. The later days then move forward.
 
+Write a need with no space in it, as in `1200`. Only plain spaces and tabs may come between two needs, so a no-break space there is refused. So is a need that starts with 0 and has more digits, such as the `050` of `1 050`. But nothing can tell `1 200` with a plain space from two days, so it's read as two.
+
 Each day, a group needs the sum of its units' needs, or only the largest if the item is `shared`. It hires the cheapest pieces whose sizes add up to at least that. In a tie it takes the fewest pieces, then the most of the largest size, then of the next. Its cost is the total over all items and days.
 
 The report is the same as for a costs file, also with `--test`, and is followed by what all the units hire together:

@@ -858,3 +858,24 @@ test "a need with a space between its thousands is refused, where that shows" wi
     expect run_on_plan("[Meals]\n1 for 12.00\n{needs}\n") == refusal(message)
   })
 }
+
+test "brackets, tabs and odd spaces that can't be misread are accepted" with scenarios {
+  text = "[Unshared power]\n100 for 900.00\n250 for 1,800.00\n"
+    + "Main =\t150\t0\t150\nSecond\u{a0}Unit\t=\t0 \t 90\t90 \n\n"
+    + "[Lens [50mm]]\n1\tfor\t\t12.00\t\nMain = 1 200\nSecond Unit =\t0 10\n\n"
+    + "[Shared guards [night]] shared\n1 for 400.00\nMain = 3\nSecond Unit = 2\n"
+  expected = """
+    Item                   Day  Need  Hire         Cost
+    Unshared power           1   150  1 x 250  1,800.00
+    Unshared power           2    90  1 x 100    900.00
+    Unshared power           3   240  1 x 250  1,800.00
+    Lens [50mm]              1     1  1 x 1       12.00
+    Lens [50mm]              2   210  210 x 1  2,520.00
+    Shared guards [night]    1     3  3 x 1    1,200.00
+    In all                                     8,232.00
+
+    """
+  with_tool(() => {
+    expect run_on_plan(text, "--hire 'Main + Second Unit'") == CommandResult { stdout: expected }
+  })
+}

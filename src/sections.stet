@@ -118,6 +118,12 @@ fn read_needs(unit: Str, needs: Str, line: Int) -> NeedLine {
     fail Mistake { line, message: "expected a need for each day, as in Main = 180 180" }
   }
 
+  check_days_are_clear(needs, line)
+  NeedLine { line, name, by_day }
+}
+
+// Refuses needs whose days may not be the ones that were meant.
+fn check_days_are_clear(needs: Str, line: Int) {
   // In a row from a spreadsheet, each tab starts a cell. Skipping one would move the later days.
   if needs.split('\t').list()[1..].any(cell => unicode.trim(cell).is_empty()) {
     fail Mistake {
@@ -126,7 +132,24 @@ fn read_needs(unit: Str, needs: Str, line: Int) -> NeedLine {
     }
   }
 
-  NeedLine { line, name, by_day }
+  // Each of these is a sign of one need with a space between its thousands, as in 1 050.
+  if unicode.trim(needs).chars.any(char => char.is_space() and char is not ' ' | '\t') {
+    fail Mistake {
+      line,
+      message: "an unusual space, such as a no-break one, is between two needs: "
+        + "write a need with no space in it, as in 1200, and plain spaces or tabs between days",
+    }
+  }
+
+  for number in unicode.words(needs) {
+    if number.starts_with("0") and number != "0" {
+      fail Mistake {
+        line,
+        message: "the need {number} starts with 0: "
+          + "write a need with no space in it or 0 before it, as in 1050 or 50",
+      }
+    }
+  }
 }
 
 fn read_quantity(text: Str, noun: Str, least: Need, line: Int) -> Need {

@@ -1,5 +1,5 @@
 test "each line goes to the item above it" {
-  text = "\u{feff}# Rates\r\n[ Hair +\tMakeup ]\r\nSecond \u{a0}unit=0\t10000\u{a0}007\n\n"
+  text = "\u{feff}# Rates\r\n[ Hair +\tMakeup ]\r\nSecond \u{a0}unit=\u{a0}0\t10000  7\u{a0}\n\n"
     + "  10000\tfor  1,800.5\n# [Water]\n1 for 0\n[Security]  shared\n#2 = 3"
   expect read(text) == [
     Section {

@@ -146,15 +146,15 @@ test "it says so if only fractions of a cent satisfy every group" with scenarios
   })
 }
 
-// Six units at 1,000.00 each, with a fee of 100.00 that only some groups are spared. So it's plain
-// that 1,000.00 each would satisfy every group.
-fn six_units() -> Text {
+// Six units at 1,000.00 each, with a fee that only some groups are spared. So it's plain that
+// 1,000.00 each would satisfy every group.
+fn six_units(fee_in_cents: Int) -> Text {
   spared = ["AC", "BD", "DE", "ACD", "ADF", "BCE", "BEF", "ABCF", "ACEF", "ABCDEF"]
   var lines = ""
   for group in groups.by_size(6) {
     names = groups.members(group).map(unit => "ABCDEF"[unit..unit + 1])
-    fee = if spared.has(names.join("")) { 0 } else { 100 }
-    lines.add("{names.join("+")} = {1000 * names.size + fee}\n")
+    fee = if spared.has(names.join("")) { 0 } else { fee_in_cents }
+    lines.add("{names.join("+")} = {entries.money(100_000 * names.size + fee)}\n")
   }
 
   lines
@@ -175,7 +175,7 @@ test "no group is overcharged if whole cents can avoid it, though no rounding ca
     Whole bill  6,000.00
     """
   with_tool(() => {
-    ran = run_on(six_units())
+    ran = run_on(six_units(10_000))
     expect ran.exit_code == 0 and not ran.stdout.contains("  overcharged\n")
     expect ran.stdout.starts_with(expected)
 
@@ -877,5 +877,69 @@ test "brackets, tabs and odd spaces that can't be misread are accepted" with sce
     """
   with_tool(() => {
     expect run_on_plan(text, "--hire 'Main + Second Unit'") == CommandResult { stdout: expected }
+  })
+}
+
+test "--test says so if the Nucleolus shares overcharge a group too" with scenarios {
+  var costs = ""
+  for group in groups.by_size(4) {
+    names = groups.members(group).map(unit => ["Main", "Second", "Stunts", "Aerial"][unit])
+    cost = ["1,000.00", "1,500.01", "2,250.02", "3,000.02"][names.size - 1]
+    costs.add("{names.join(" + ")} = {cost}\n")
+  }
+
+  expected = """
+    The proposal fails:
+    - Main + Second would pay 0.01 less alone.
+
+    The exact shares satisfy every group, but every way of rounding them to cents overcharges one.
+    The Nucleolus shares overcharge a group by 0.01.
+
+    Unit    Proposed  Nucleolus  Difference
+    Main      750.01     750.01        0.00
+    Second    750.01     750.01        0.00
+    Stunts    750.00     750.00        0.00
+    Aerial    750.00     750.00        0.00
+    In all  3,000.02   3,000.02        0.00
+
+    Group             Alone      Pays  Saves
+    Main + Second  1,500.01  1,500.02  -0.01  overcharged
+    Main + Stunts  1,500.01  1,500.01   0.00
+    Not shown: 12 more groups.
+
+    """
+  with_tool(() => {
+    write_file("costs", costs)
+    write_file("proposal", "Main = 750.01\nSecond = 750.01\nStunts = 750.00\nAerial = 750.00\n")
+    expect run_command("costs --test proposal --top 2")
+      == CommandResult { exit_code: 1, stdout: expected }
+  })
+}
+
+test "--test says so if the Nucleolus shares have moved further than rounding" with scenarios {
+  expected = """
+    The proposal passes: it adds up to the bill, and no group pays more than it would alone.
+
+    Every rounding of the exact shares overcharges a group, so the Nucleolus shares have moved a little further.
+
+    Unit    Proposed  Nucleolus  Difference
+    A       1,000.00   1,000.00        0.00
+    B       1,000.00   1,000.00        0.00
+    C       1,000.00   1,000.00        0.00
+    D       1,000.00   1,000.00        0.00
+    E       1,000.00   1,000.00        0.00
+    F       1,000.00   1,000.00        0.00
+    In all  6,000.00   6,000.00        0.00
+
+    Group     Alone      Pays  Saves
+    A + C  2,000.00  2,000.00   0.00
+    B + D  2,000.00  2,000.00   0.00
+    Not shown: 60 more groups.
+
+    """
+  with_tool(() => {
+    write_file("costs", six_units(2))
+    write_file("proposal", "A=1000\nB=1000\nC=1000\nD=1000\nE=1000\nF=1000")
+    expect run_command("costs --test proposal --top 2") == CommandResult { stdout: expected }
   })
 }

@@ -23,6 +23,9 @@ const unroundable =
 const moved_further =
   "Every rounding of the exact shares overcharges a group, so these have moved a little further.\n"
 
+const nucleolus_moved_further = "Every rounding of the exact shares overcharges a group, "
+  + "so the Nucleolus shares have moved a little further.\n"
+
 const passes =
   "The proposal passes: it adds up to the bill, and no group pays more than it would alone.\n"
 
@@ -106,6 +109,20 @@ pub fn on_proposal(sheet: Sheet, proposal: Split, top: Top? = none) -> Report {
   claim result.text.contains(tables.comparison(sheet, proposal, to_pay).text())
   claim if solved.obstacle is some(cover) { result.text.contains(impossibility(sheet, cover)) }
 
+  // Whatever the proposal is, its reader is told if the shares beside it overcharge a group, or
+  // aren't a rounding of the exact ones.
+  claim if not overcharges_nobody(sheet.costs, to_pay) {
+    if overcharges_nobody(sheet.costs, solved.split) {
+      result.text.contains(nucleolus_overcharges(sheet.costs.worst_overcharge(to_pay)))
+    } else {
+      result.text.contains(impossible)
+    }
+  }
+
+  claim if not rounds(sheet.costs, solved.split, to_pay) {
+    result.text.contains(nucleolus_moved_further)
+  }
+
   solution = nucleolus.solve(sheet.costs)
   cents = payable.shares(sheet.costs, solution)
   is_satisfying = sheet.costs.satisfies_everyone(proposal)
@@ -123,6 +140,10 @@ pub fn on_proposal(sheet: Sheet, proposal: Split, top: Top? = none) -> Report {
     ]),
     is_satisfying,
   }
+}
+
+fn nucleolus_overcharges(worst: i128) -> Text {
+  unroundable + "The Nucleolus shares overcharge a group by {money(worst)}.\n"
 }
 
 fn faults(sheet: Sheet, proposal: Split) -> Text {

@@ -2,7 +2,7 @@
 import random
 import ./plan_samples { PlanSample, plain_price }
 import ./pricing
-import ./samples { Sample, tight_costs }
+import ./samples { Sample, costs_by, tight_costs }
 
 const names: List<Text> = ["A", "B", "C", "D", "E", "F", "G"]
 
@@ -175,6 +175,48 @@ test "a proposal's report names its faults, and how it differs from the nucleolu
 
   expect text.lines().filter(line => line.starts_with("- ")).join("\n") == expected.join("\n")
   expect text.starts_with("The proposal passes") == expected.is_empty()
+}
+
+// Returns what a report on a proposal should say about rounding, given the report without one.
+fn rounding_note_for(report: Str) -> Text? {
+  if report.contains("so these have moved a little further") {
+    return "Every rounding of the exact shares overcharges a group, "
+      + "so the Nucleolus shares have moved a little further."
+  }
+
+  if not report.starts_with("The exact shares satisfy every group") { return none }
+  worst = -cents_in(rows_under("Saves", report)[0][3])
+  "{report.lines()[0]}\nThe Nucleolus shares overcharge a group by {money(worst)}."
+}
+
+test "--test says what happened in rounding just when a run without it does" {
+  var rng = random.new(1), headlines = Set<Text>(), verdicts = Set<(Bool, Bool)>()
+  for _ in 0..400 {
+    // Dividing the costs can leave only fractions of a cent to satisfy every group, or nothing.
+    tight = tight_costs(5 + rng.below(2), edit rng)
+    divisor = 1 + rng.below(2)
+    costs = costs_by(tight.unit_count, group => tight.alone[group] / divisor)
+    sheet = sheet_of(costs)
+    report = on_nucleolus(sheet).text
+    note = rounding_note_for(report)
+    headlines.add(report.split_text("\n\n").list()[0])
+
+    best = payable.shares(costs, nucleolus.solve(costs))
+    for proposal in [best, Split { shares: best.shares.reversed() }] {
+      tested = on_proposal(sheet, proposal)
+      parts = tested.text.split_text("\n\n").list()
+      expect parts.count(part => part.contains("exact shares")) == Int(note is not none)
+      expect tested.text.contains(impossible) == report.contains(impossible)
+      if note is some(expected) {
+        expect parts[1] == expected and parts[2].starts_with("Unit ")
+      }
+
+      verdicts.add((note is not none, tested.is_satisfying))
+    }
+  }
+
+  // The sheets had every kind of headline, and proposals passed and failed with and without a note.
+  expect headlines.size == 4 and verdicts.size == 4
 }
 
 // Returns a "Hire" cell's counts and sizes.

@@ -18,6 +18,7 @@
 12. Every group that's left out of a table is counted in the line under it, and so is every overcharged one.
 13. An item whose heading has the word "shared" is never billed as unshared.
 14. An empty cell between tabs never moves a need to another day.
+15. With or without `--test`, I'm told when the nucleolus in cents overcharges a group or has moved further than rounding.
 
 ## Other rules
 - At most seven units share a bill, and an eighth is refused.

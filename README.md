@@ -64,6 +64,17 @@ A proposal has a line for each unit, such as `Main = 7,500.00`.
     In all  15,000.00  15,000.00        0.00
     ...
 
+Whether the proposal passes or fails, a paragraph just before that table says what went wrong in rounding the nucleolus, exactly when a run without `--test` would. It's either this, with the worst overcharge:
+
+    The exact shares satisfy every group, but every way of rounding them to cents overcharges one.
+    The Nucleolus shares overcharge a group by 0.01.
+
+or this:
+
+    Every rounding of the exact shares overcharges a group, so the Nucleolus shares have moved a little further.
+
+If no split can satisfy every group, the groups that prove it are shown there instead.
+
 ## Working out the costs from hire rates
 In place of the costs, `--rates` takes a plan of the suppliers' rates and each unit's daily needs. This is examples/harbor-plan.txt:
 
@@ -169,8 +180,11 @@ The proofs cover runs that end without a panic. They start once a file's lines h
 
 **Proved about a proposal, with `--test`:**
 - It passes exactly when it adds up to the bill and no group pays more than it would alone.
-- The "Nucleolus" column has the shares that a run without `--test` prints. This report doesn't say if they've moved further than rounding.
-- If no split can satisfy every group, the report says so, and shows the groups that prove it. That it never says this wrongly is only tested.
+- The "Nucleolus" column has the shares that a run without `--test` prints.
+- If those shares have moved further than rounding, the report says so.
+- If the exact shares overcharge no group and those do, it says so, and gives the worst overcharge.
+- If no split can satisfy every group, the report says so, and shows the groups that prove it.
+- That it never says one of those three things wrongly, and where it says them, are only tested.
 
 **Proved about either report:**
 - A costs file is only accepted if every group has exactly one line, whose amount is then its cost. Each share in a proposal comes from its unit's line.

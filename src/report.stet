@@ -134,12 +134,40 @@ pub fn on_proposal(sheet: Sheet, proposal: Split, top: Top? = none) -> Report {
   Report {
     text: paragraphs([
       verdict,
-      if solution.obstacle is some(cover) { impossibility(sheet, cover) } else { "" },
+      caveat_on(sheet, solution, cents),
       tables.comparison(sheet, proposal, cents).text(),
       tables.savings(sheet, proposal, top).text(),
     ]),
     is_satisfying,
   }
+}
+
+// Says what the reader of a proposal's report should know about the nucleolus in cents. It's empty
+// if those shares are a rounding that satisfies every group.
+fn caveat_on(sheet: Sheet, solution: Solution, cents: Split) -> Text {
+  proved require is_solution(sheet.costs, solution),
+    is_best_to_pay(sheet.costs, solution.split, cents)
+  claim result.is_empty()
+    == (rounds(sheet.costs, solution.split, cents) and overcharges_nobody(sheet.costs, cents))
+  claim result.starts_with(impossible) == not overcharges_nobody(sheet.costs, solution.split)
+  claim if solution.obstacle is some(cover) { result == impossibility(sheet, cover) }
+  claim if overcharges_nobody(sheet.costs, solution.split)
+      and not overcharges_nobody(sheet.costs, cents) {
+    result == nucleolus_overcharges(sheet.costs.worst_overcharge(cents))
+  }
+
+  claim (result == nucleolus_moved_further) == not rounds(sheet.costs, solution.split, cents)
+
+  if solution.obstacle is some(cover) {
+    // The obstacle rules out the exact shares, and those in cents too.
+    proof covers.obstacle_stops(sheet.costs, cover, solution.split)
+    proof covers.obstacle_stops(sheet.costs, cover, cents)
+    return impossibility(sheet, cover)
+  }
+
+  if not rounding.is_rounding(sheet.costs, solution.split, cents) { return nucleolus_moved_further }
+  worst = sheet.costs.worst_overcharge(cents)
+  if worst == 0 { "" } else { nucleolus_overcharges(worst) }
 }
 
 fn nucleolus_overcharges(worst: i128) -> Text {

@@ -101,6 +101,8 @@ expect_exit 0 "$PROGRAM" --rates plan --top 4
 if [ -c /dev/full ]; then
   expect_exit 3 sh -c '"$PROGRAM" generators > /dev/full'
   expect_text err 'the output is incomplete'
+  expect_exit 3 sh -c '"$PROGRAM" --help > /dev/full'
+  expect_text err 'the output is incomplete'
 fi
 
 expect_exit 2 "$PROGRAM" missing

@@ -98,12 +98,16 @@ expect_exit 0 "$PROGRAM" --rates plan --top 4
 "$PROGRAM" --rates plan --top 1000 | cmp - planned
 
 # Output that's lost mustn't look like a verdict. Only some systems have a device that's always full.
-if [ -c /dev/full ]; then
-  expect_exit 3 sh -c '"$PROGRAM" generators > /dev/full'
+printf '[Power]\n1 for 1\nA = 1\n' > small-plan
+for arguments in generators 'generators --test proposal' 'largest --test proposal' '--rates small-plan' \
+  '--rates small-plan --hire A' '--rates small-plan --costs' --help -h 'generators --help'; do
+  expect_exit 3 sh -c "\"\$PROGRAM\" $arguments >&-"
   expect_text err 'the output is incomplete'
-  expect_exit 3 sh -c '"$PROGRAM" --help > /dev/full'
-  expect_text err 'the output is incomplete'
-fi
+  if [ -c /dev/full ]; then
+    expect_exit 3 sh -c "\"\$PROGRAM\" $arguments > /dev/full"
+    expect_text err 'the output is incomplete'
+  fi
+done
 
 expect_exit 2 "$PROGRAM" missing
 expect_text err 'no such file or folder'

@@ -129,15 +129,28 @@ fn main() -> u8 {
 
   claim if run failed _ { result == 2 and io.with_stdout never called }
 
-  options = cli.read<Options>("split-bill", reject_repeats: true) catch e { return cli.report(e) }
+  // Whatever output is lost, even the help, the exit code says so.
+  claim if io.with_stdout failed _ { result == 3 }
+
+  // If cli printed the help, it would exit with 101 when that's lost.
+  options = cli.read<Options>("split-bill", reject_repeats: true, prints_help: false) catch e {
+    if e.reason is not :help { return cli.report(e) }
+    return print(e.help.map(line => "{line}\n").join(""), 0)
+  }
+
   answer = run(options) catch bad {
     io.print_error("split-bill: {bad.message}")
     return 2
   }
 
-  io.with_stdout(add => add(answer.text)) catch e {
+  print(answer.text, if answer.is_satisfying { 0 } else { 1 })
+}
+
+// Returns `exit_code`, or 3 if the text couldn't be written.
+fn print(text: Str, exit_code: u8) -> u8 {
+  io.with_stdout(add => add(text)) catch e {
     return io.report(3, "split-bill: the output is incomplete: {e}")
   }
 
-  if answer.is_satisfying { 0 } else { 1 }
+  exit_code
 }

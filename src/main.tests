@@ -293,7 +293,7 @@ test "a damaged sheet is either refused or split" (position: u16, new_byte: u8?)
 
 test "a reader that goes away ends the tool with 141" with scenarios {
   with_tool(() => {
-    process = start_command("harbor")
+    process = start_command(each("harbor", "--help"))
     process.close_output()
     expect process.wait_for_exit(1m) == 141
   })

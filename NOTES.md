@@ -1,7 +1,7 @@
 # Notes
 
 ## Open questions
-- Should `--top N` also cut the table of groups that prove that no split can satisfy every group? Its ticket says that no table lists more than N groups. But part of that table proves nothing, so cutting it would break rule 4, which the ticket doesn't name. For now it's always printed whole. It has no more groups than there are units, so this only shows when N is below 7.
+None.
 
 ## Rules that must always hold
 1. The shares add up to the whole bill, to the cent.
@@ -39,7 +39,7 @@
 - A proposal that doesn't add up fails, and its savings are still shown. One that leaves out a unit is wrong input.
 - The groups that prove an overcharge are among those that the exact shares overcharge the most. Each is listed once, with the smallest whole counts that work, and there are no more of them than there are units.
 - The groups that prove an overcharge needn't overlap, as when the bill is more than the units' own costs put together.
-- `--top N` cuts only the table of savings. It keeps the first N groups, even if the next is tied with the last of them, and its columns are only as wide as the headings and those rows need.
+- `--top N` cuts only the table of savings, and never the groups that prove an overcharge. It keeps the first N groups, even if the next is tied with the last of them, and its columns are only as wide as the headings and those rows need.
 - A table that's cut is followed directly by a line such as `Not shown: 5 more groups, 2 overcharged.` The second count is left out if it's 0.
 - N is a whole number from 1 to 1000, without commas. Any other N is refused, and so is a second `--top`, or `--top` with `--hire` or `--costs`.
 

@@ -206,8 +206,10 @@ The proofs cover runs that end without a panic. They start once a file's lines h
 - That five cents is far enough to search, on generated sheets that whole cents only just satisfy.
 - That valid files are accepted, and the steps from a file to its lines: which file is read, its names and amounts, and which names match.
 - The steps from a plan to its lines: its headings, sizes, needs and prices, which item a line belongs to, and the order of the units. The same goes for its other refusals, and for which options go together.
+- That a heading with the word "shared" is never read as unshared, and that an empty cell or an unusual space never moves a need to another day. Tests compare every short heading, row of cells and line of needs with the rules.
 - That a plan gets the same split as the file that `--costs` prints for it. Tests feed that file back in, for generated plans and the largest one.
 - The order of the table of hires, and how a hire's pieces are written. On generated plans, tests read the table back and compare it with a plain search.
 - How an amount or a group's name is written, and how a table is laid out. The same goes for the other sentences and figures, such as "Before rounding", "Total", "Difference" and a proposal's list of faults. On generated sheets, tests read the printed reports back and check their figures against the costs.
 - That `--top` leaves the rest of the report the same to the letter, such as a proposal's list of faults. On generated sheets, tests compare the report with the full one. The full wording of the "Not shown" line, and which uses of `--top` are refused, are only tested too.
 - That a proof of an overcharge is short, with no more groups than there are units.
+- That `--help` exits with 3 if it can't be written.

@@ -53,7 +53,12 @@ fn Plan.group_of(self, named: [Text]) -> Group {
   }
 
   var group: Group = 0
-  for name in named {
+  for done, name in named {
+    // Without this, the prover doesn't always find the proof in time.
+    invariant every member in 0..groups.max_units {
+      groups.has(group, member) == any at in 0..done { find_unit(@names, named[at]) == member }
+    }
+
     unit = find_unit(@names, name)
       else fail Mistake { message: "{name} isn't one of the plan's units: {@names.join(", ")}" }
 

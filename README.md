@@ -98,13 +98,13 @@ In place of the costs, `--rates` takes a plan of the suppliers' rates and each u
     Second = 1
     Stunts = 1
 
-An item starts with its name in brackets, and its lines follow in any order. `100 for 900.00` offers pieces of size 100, as many as wanted, at that price each per day. A line with `=` gives one unit's need on each day, from day 1. Every item lists all of the first item's units, but items may differ in their number of days, so a one-off fee has one. Sizes are 1 to 10000 and needs 0 to 10000, written without commas.
+An item starts with its name in brackets, and its lines follow in any order. `100 for 900.00` offers pieces of size 100, as many as wanted, at that price each per day. A line with `=` gives one unit's need on each day, from day 1. Every item lists all of the first item's units, but items may differ in their number of days, so a one-off fee has one. Sizes are whole numbers from 1 to 10000, and needs from 0 to 10000, written without commas.
 
 An item's name ends at the `]` that pairs with its opening `[`, so `[Lens [50mm]]` is good. Only `shared` may follow it. Unless the item is marked like that, its name can't have the word "shared", in any case, with no letter directly before or after it. So `[Security (shared)]` is refused, while `[Unshared power]` and `[Shared guards] shared` are good.
 
 Needs can be pasted from a spreadsheet, with 0 for a day with no need. After a unit's `=`, every tab has to be followed by a need before the next tab or the line's end, so an empty cell is refused, even if it's the last. But an empty cell can't be seen once its tab is lost, as when an editor turns tabs into spaces, or the row's first cell is empty and has no tab before it. The later days then move forward.
 
-Write a need with no space in it, as in `1200`. Only plain spaces and tabs may come between two needs, so a no-break space there is refused. So is a need that starts with 0 and has more digits, such as the `050` of `1 050`. But nothing can tell `1 200` with a plain space from two days, so it's read as two.
+Write a need with no space in it, as in `1200`. Only plain spaces and tabs may come between two needs, so a no-break space is refused there, though any kind of space may come before the first need or after the last. A need that starts with 0 and has more digits, such as the `050` of `1 050`, is refused too, though a size may start with 0. But nothing can tell `1 200` with a plain space from two days, so it's read as two.
 
 Each day, a group needs the sum of its units' needs, or only the largest if the item is `shared`. It hires the cheapest pieces whose sizes add up to at least that. In a tie it takes the fewest pieces, then the most of the largest size, then of the next. Its cost is the total over all items and days.
 

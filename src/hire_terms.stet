@@ -1,5 +1,5 @@
-// The terms that the claims about plans are stated in. They follow the rules for plans in NOTES.md,
-// and call none of the program's code.
+// The terms that the claims about plans are stated in. They follow the rules for plans in
+// README.md, and call none of the program's code.
 import ./hiring { Offer }
 import ./plan { Item, Plan }
 import ./pricing { DaysHire }

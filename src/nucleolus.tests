@@ -23,7 +23,7 @@ test "a bill that's more than the units' own costs is still split" {
   expect find(Costs { unit_count: 2, alone: [0, 10, 20, 40] }) == Split { shares: [15, 25] }
 }
 
-// This is an open question in NOTES.md.
+// This is on purpose, since NOTES.md makes a single unit a group like any other.
 test "a unit can be charged more than its own cost, if that eases the worst overcharge" {
   expect find(Costs { unit_count: 3, alone: [0, 100, 1000, 1100, 1000, 1100, 1000, 1500] })
     == Split { shares: [300, 600, 600] }

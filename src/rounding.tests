@@ -34,7 +34,7 @@ test "a smaller remainder is rounded up if that spares a group" {
   expect rounded(with_first_pair_at(61), exact, 100) == [21, 40, 11, 10, 18]
 }
 
-// This is an open question in NOTES.md.
+// This is on purpose. See the rule on rounding in NOTES.md.
 test "if some group has to be overcharged, only the worst overcharge counts" {
   costs = Costs { unit_count: 4, alone: [0, 4, 3, 6, 6, 8, 7, 10, 7, 9, 10, 9, 9, 12, 11, 16] }
   expect nucleolus.solve(costs).split == Split { shares: [7, 5, 11, 9], parts_per_cent: 2 }

@@ -148,7 +148,7 @@ test "it says so if only fractions of a cent satisfy every group" with scenarios
 
 // Six units at 1,000.00 each, with a fee that only some groups are spared. So it's plain that
 // 1,000.00 each would satisfy every group.
-fn six_units(fee_in_cents: Int) -> Text {
+pub fn six_units(fee_in_cents: Int) -> Text {
   spared = ["AC", "BD", "DE", "ACD", "ADF", "BCE", "BEF", "ABCF", "ACEF", "ABCDEF"]
   var lines = ""
   for group in groups.by_size(6) {
@@ -191,63 +191,6 @@ pub fn propose(costs_file: Str, main_unit: Str, second: Str, stunts: Str) -> Com
   run_command("{costs_file} --test proposal")
 }
 
-test "a proposal that overcharges a group fails" with scenarios {
-  expected = """
-    The proposal fails:
-    - Main + Second would pay 500.00 less alone.
-
-    Unit     Proposed  Nucleolus  Difference
-    Main     7,500.00   6,833.34      666.66
-    Second   5,000.00   4,333.33      666.67
-    Stunts   2,500.00   3,833.33   -1,333.33
-    In all  15,000.00  15,000.00        0.00
-
-    Group                Alone       Pays     Saves
-    Main + Second    12,000.00  12,500.00   -500.00  overcharged
-    Second            6,000.00   5,000.00  1,000.00
-    Main              9,000.00   7,500.00  1,500.00
-    Main + Stunts    11,500.00  10,000.00  1,500.00
-    Second + Stunts   9,000.00   7,500.00  1,500.00
-    Stunts            5,000.00   2,500.00  2,500.00
-
-    """
-  with_tool(() => {
-    expect propose("harbor", "7500", "5000", "2500")
-      == CommandResult { exit_code: 1, stdout: expected }
-  })
-}
-
-test "a proposal passes or fails by a cent" with scenarios {
-  (second, stunts, exit_code, verdict) = each(
-    (
-      "5000",
-      "3000",
-      0,
-      "passes: it adds up to the bill, and no group pays more than it would alone.",
-    ),
-    ("5000.01", "2999.99", 1, "fails:\n- Main + Second would pay 0.01 less alone."),
-    ("5000", "2999.99", 1, "fails:\n- The shares add up to 0.01 less than the bill."),
-    ("5000", "3000.01", 1, "fails:\n- The shares add up to 0.01 more than the bill."),
-  )
-
-  with_tool(() => {
-    ran = propose("harbor", "7000", second, stunts)
-    expect ran.exit_code == exit_code and ran.stdout.starts_with("The proposal {verdict}\n\n")
-  })
-}
-
-test "a producer is shown why no proposal can pass" with scenarios {
-  verdict = """
-    The proposal fails:
-    - Second + Stunts would pay 1,800.01 less alone.
-    - 1 other group is overcharged too.
-    """
-  with_tool(() => {
-    ran = propose("quarry", "4999.99", "5000", "5000.01")
-    expect ran.exit_code == 1 and ran.stdout.starts_with("{verdict}\n\n{quarry_proof()}")
-  })
-}
-
 test "wrong input is refused, with its file and line" with scenarios {
   with_tool(() => {
     expect run_command("nowhere") == refusal("nowhere: no such file or folder")
@@ -256,15 +199,6 @@ test "wrong input is refused, with its file and line" with scenarios {
     expect propose("harbor", "1", "", "3")
       == refusal("proposal:2: expected an amount such as 1250 or 1,250.00, but found \"\"")
     expect run_command("").exit_code == 2
-  })
-}
-
-test "a second proposal is refused, so that it can't pass for the first" with scenarios {
-  with_tool(() => {
-    write_file("unfair", "Main = 15000\nSecond = 0\nStunts = 0")
-    write_file("fair", "Main = 7000\nSecond = 4500\nStunts = 3500")
-    expect run_command("harbor --test unfair --test fair")
-      == refusal("--test was given twice (see --help)")
   })
 }
 
@@ -304,7 +238,7 @@ pub fn run_on_plan(text: Str, options: Str = "") -> CommandResult {
   run_command("--rates plan {options}")
 }
 
-fn harbor_hires() -> Text {
+pub fn harbor_hires() -> Text {
   """
     Item      Day  Need  Hire                    Cost
     Power       1   180  1 x 250             1,800.00
@@ -341,32 +275,6 @@ test "a plan's report ends with what all the units hire together" with scenarios
   with_tool(() => {
     expect run_command("--rates harbor-plan")
       == CommandResult { stdout: "{split}\n{harbor_hires()}" }
-  })
-}
-
-test "a proposal is tested against a plan's costs" with scenarios {
-  verdict = """
-    The proposal fails:
-    - Second + Stunts would pay 2,000.00 less alone.
-
-    Unit     Proposed  Nucleolus  Difference
-    Main     4,100.00   7,900.00   -3,800.00
-    Second   4,800.00   3,600.00    1,200.00
-    Stunts   4,800.00   2,200.00    2,600.00
-    In all  13,700.00  13,700.00        0.00
-
-    Group                Alone      Pays      Saves
-    Second + Stunts   7,600.00  9,600.00  -2,000.00  overcharged
-    Stunts            5,000.00  4,800.00     200.00
-    Second            5,900.00  4,800.00   1,100.00
-    Main + Stunts    11,900.00  8,900.00   3,000.00
-    Main + Second    13,300.00  8,900.00   4,400.00
-    Main             11,500.00  4,100.00   7,400.00
-
-    """
-  with_tool(() => {
-    expect propose("--rates harbor-plan", "4,100.00", "4,800.00", "4,800.00")
-      == CommandResult { exit_code: 1, stdout: "{verdict}\n{harbor_hires()}" }
   })
 }
 
@@ -648,69 +556,5 @@ test "brackets, tabs and odd spaces that can't be misread are accepted" with sce
     """
   with_tool(() => {
     expect run_on_plan(text, "--hire 'Main + Second Unit'") == CommandResult { stdout: expected }
-  })
-}
-
-test "--test says so if the Nucleolus shares overcharge a group too" with scenarios {
-  var costs = ""
-  for group in groups.by_size(4) {
-    names = groups.members(group).map(unit => ["Main", "Second", "Stunts", "Aerial"][unit])
-    cost = ["1,000.00", "1,500.01", "2,250.02", "3,000.02"][names.size - 1]
-    costs.add("{names.join(" + ")} = {cost}\n")
-  }
-
-  expected = """
-    The proposal fails:
-    - Main + Second would pay 0.01 less alone.
-
-    The exact shares satisfy every group, but every way of rounding them to cents overcharges one.
-    The Nucleolus shares overcharge a group by 0.01.
-
-    Unit    Proposed  Nucleolus  Difference
-    Main      750.01     750.01        0.00
-    Second    750.01     750.01        0.00
-    Stunts    750.00     750.00        0.00
-    Aerial    750.00     750.00        0.00
-    In all  3,000.02   3,000.02        0.00
-
-    Group             Alone      Pays  Saves
-    Main + Second  1,500.01  1,500.02  -0.01  overcharged
-    Main + Stunts  1,500.01  1,500.01   0.00
-    Not shown: 12 more groups.
-
-    """
-  with_tool(() => {
-    write_file("costs", costs)
-    write_file("proposal", "Main = 750.01\nSecond = 750.01\nStunts = 750.00\nAerial = 750.00\n")
-    expect run_command("costs --test proposal --top 2")
-      == CommandResult { exit_code: 1, stdout: expected }
-  })
-}
-
-test "--test says so if the Nucleolus shares have moved further than rounding" with scenarios {
-  expected = """
-    The proposal passes: it adds up to the bill, and no group pays more than it would alone.
-
-    Every rounding of the exact shares overcharges a group, so the Nucleolus shares have moved a little further.
-
-    Unit    Proposed  Nucleolus  Difference
-    A       1,000.00   1,000.00        0.00
-    B       1,000.00   1,000.00        0.00
-    C       1,000.00   1,000.00        0.00
-    D       1,000.00   1,000.00        0.00
-    E       1,000.00   1,000.00        0.00
-    F       1,000.00   1,000.00        0.00
-    In all  6,000.00   6,000.00        0.00
-
-    Group     Alone      Pays  Saves
-    A + C  2,000.00  2,000.00   0.00
-    B + D  2,000.00  2,000.00   0.00
-    Not shown: 60 more groups.
-
-    """
-  with_tool(() => {
-    write_file("costs", six_units(2))
-    write_file("proposal", "A=1000\nB=1000\nC=1000\nD=1000\nE=1000\nF=1000")
-    expect run_command("costs --test proposal --top 2") == CommandResult { stdout: expected }
   })
 }

@@ -35,6 +35,19 @@ pub fn refusal(message: Str) -> CommandResult {
   CommandResult { exit_code: 2, stderr: "split-bill: {message}\n" }
 }
 
+pub fn harbor_shares() -> Text {
+  """
+    With these shares, no group pays more than it would alone.
+
+    Unit            Share  Before rounding
+    Main         6,833.34         6,833.33  + 1/3 cent
+    Second       4,333.33         4,333.33  + 1/3 cent
+    Stunts       3,833.33         3,833.33  + 1/3 cent
+    Whole bill  15,000.00
+
+    """
+}
+
 pub fn quarry_proof() -> Text {
   """
     No split can satisfy every group. These groups' costs prove it:

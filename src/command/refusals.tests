@@ -126,32 +126,24 @@ test "brackets, tabs and odd spaces that can't be misread are accepted" with sce
   })
 }
 
-test "a damaged sheet is either refused or split" (position: u16, new_byte: u8?) with scenarios {
-  var input = copy harbor
+// Changes one of a file's bytes, or cuts the file short if there's no new one, and runs it.
+fn expect_refused_or_split(original: [u8], option: Str, position: u16, new_byte: u8?) {
+  var input = copy original
   index = Int(position) % input.size
   if new_byte is some(byte) { input[index] = byte } else { input.truncate(index) }
-  with_tool(() => {
-    write_file("costs", input)
-    ran = run_command("costs")
-    if ran.exit_code == 2 {
-      expect ran.stdout == "" and ran.stderr.starts_with("split-bill: costs")
-    } else {
-      expect ran.stderr == "" and ran.exit_code == u8(ran.stdout.contains("  overcharged\n"))
-    }
-  })
+  write_file("damaged", input)
+  ran = run_command("{option} damaged")
+  if ran.exit_code == 2 {
+    expect ran.stdout == "" and ran.stderr.starts_with("split-bill: damaged")
+  } else {
+    expect ran.stderr == "" and ran.exit_code == u8(ran.stdout.contains("  overcharged\n"))
+  }
+}
+
+test "a damaged sheet is either refused or split" (position: u16, new_byte: u8?) with scenarios {
+  with_tool(() => expect_refused_or_split(harbor, "", position, new_byte))
 }
 
 test "a damaged plan is either refused or split" (position: u16, new_byte: u8?) with scenarios {
-  var input = copy harbor_plan
-  index = Int(position) % input.size
-  if new_byte is some(byte) { input[index] = byte } else { input.truncate(index) }
-  with_tool(() => {
-    write_file("plan", input)
-    ran = run_command("--rates plan")
-    if ran.exit_code == 2 {
-      expect ran.stdout == "" and ran.stderr.starts_with("split-bill: plan")
-    } else {
-      expect ran.stderr == "" and ran.exit_code == u8(ran.stdout.contains("  overcharged\n"))
-    }
-  })
+  with_tool(() => expect_refused_or_split(harbor_plan, "--rates", position, new_byte))
 }

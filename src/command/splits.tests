@@ -1,17 +1,9 @@
 // Splitting the bill in a costs file.
 import server/scenarios { CommandResult, run_command, write_file }
-import ../main { quarry_proof, run_on, six_units, with_tool }
+import ../main { harbor_shares, quarry_proof, run_on, six_units, with_tool }
 
 test "it prints the shares and each group's savings" with scenarios {
-  expected = """
-    With these shares, no group pays more than it would alone.
-
-    Unit            Share  Before rounding
-    Main         6,833.34         6,833.33  + 1/3 cent
-    Second       4,333.33         4,333.33  + 1/3 cent
-    Stunts       3,833.33         3,833.33  + 1/3 cent
-    Whole bill  15,000.00
-
+  savings = """
     Group                Alone       Pays     Saves
     Main + Second    12,000.00  11,166.67    833.33
     Main + Stunts    11,500.00  10,666.67    833.33
@@ -22,7 +14,7 @@ test "it prints the shares and each group's savings" with scenarios {
 
     """
   with_tool(() => {
-    expect run_command("harbor") == CommandResult { stdout: expected }
+    expect run_command("harbor") == CommandResult { stdout: "{harbor_shares()}\n{savings}" }
   })
 }
 

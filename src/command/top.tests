@@ -1,37 +1,21 @@
 // Keeping a long report short with --top.
 import server/scenarios { CommandResult, run_command, write_file }
-import ../main { propose, quarry_proof, refusal, run_on_plan, with_tool }
+import ../main { harbor_shares, propose, quarry_proof, refusal, run_on_plan, with_tool }
 
 test "--top keeps the first groups even in a tie, in columns that fit just those" with scenarios {
-  expected = """
-    With these shares, no group pays more than it would alone.
-
-    Unit            Share  Before rounding
-    Main         6,833.34         6,833.33  + 1/3 cent
-    Second       4,333.33         4,333.33  + 1/3 cent
-    Stunts       3,833.33         3,833.33  + 1/3 cent
-    Whole bill  15,000.00
-
+  savings = """
     Group              Alone       Pays   Saves
     Main + Second  12,000.00  11,166.67  833.33
     Not shown: 5 more groups.
 
     """
   with_tool(() => {
-    expect run_command("harbor --top 1") == CommandResult { stdout: expected }
+    expect run_command("harbor --top 1") == CommandResult { stdout: "{harbor_shares()}\n{savings}" }
   })
 }
 
 test "--top can leave out a single group" with scenarios {
-  expected = """
-    With these shares, no group pays more than it would alone.
-
-    Unit            Share  Before rounding
-    Main         6,833.34         6,833.33  + 1/3 cent
-    Second       4,333.33         4,333.33  + 1/3 cent
-    Stunts       3,833.33         3,833.33  + 1/3 cent
-    Whole bill  15,000.00
-
+  savings = """
     Group                Alone       Pays     Saves
     Main + Second    12,000.00  11,166.67    833.33
     Main + Stunts    11,500.00  10,666.67    833.33
@@ -42,7 +26,7 @@ test "--top can leave out a single group" with scenarios {
 
     """
   with_tool(() => {
-    expect run_command("harbor --top 5") == CommandResult { stdout: expected }
+    expect run_command("harbor --top 5") == CommandResult { stdout: "{harbor_shares()}\n{savings}" }
   })
 }
 

@@ -2,6 +2,7 @@
 // each subject, and this file has what they share.
 import server/scenarios { CommandResult, run_command, start_command, write_file }
 import ./groups
+import ./samples { by_size, costs_by, costs_file }
 
 pub const harbor: [u8] = embed "../examples/harbor.txt"
 const quarry: [u8] = embed "../examples/quarry.txt"
@@ -26,9 +27,9 @@ pub fn run_on_plan(text: Str, options: Str = "") -> CommandResult {
   run_command("--rates plan {options}")
 }
 
-pub fn propose(costs_file: Str, main_unit: Str, second: Str, stunts: Str) -> CommandResult {
+pub fn propose(arguments: Str, main_unit: Str, second: Str, stunts: Str) -> CommandResult {
   write_file("proposal", "Main = {main_unit}\nSecond = {second}\nStunts = {stunts}")
-  run_command("{costs_file} --test proposal")
+  run_command("{arguments} --test proposal")
 }
 
 pub fn refusal(message: Str) -> CommandResult {
@@ -79,18 +80,26 @@ pub fn harbor_hires() -> Text {
     """
 }
 
+pub const film_units: List<Text> = [
+  "Main", "Second", "Stunts", "Aerial", "Splinter", "VFX", "Marine",
+]
+
+// Four units whose every pair has to pay just 1,500.01, so that each has to pay 750.005.
+pub fn half_cent_costs() -> Text {
+  costs_file(film_units, by_size([100_000, 150_001, 225_002, 300_002]))
+}
+
 // Six units at 1,000.00 each, with a fee that only some groups are spared. So it's plain that
 // 1,000.00 each would satisfy every group.
 pub fn six_units(fee_in_cents: Int) -> Text {
   spared = ["AC", "BD", "DE", "ACD", "ADF", "BCE", "BEF", "ABCF", "ACEF", "ABCDEF"]
-  var lines = ""
-  for group in groups.by_size(6) {
-    names = groups.members(group).map(unit => "ABCDEF"[unit..unit + 1])
-    fee = if spared.has(names.join("")) { 0 } else { fee_in_cents }
-    lines.add("{names.join("+")} = {entries.money(100_000 * names.size + fee)}\n")
-  }
+  names: List<Text> = ["A", "B", "C", "D", "E", "F"]
+  costs = costs_by(6, group => {
+    members = groups.members(group).map(unit => names[unit])
+    100_000 * members.size + if spared.has(members.join("")) { 0 } else { fee_in_cents }
+  })
 
-  lines
+  costs_file(names, costs)
 }
 
 test "a reader that goes away ends the tool with 141" with scenarios {

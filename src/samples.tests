@@ -1,6 +1,7 @@
 // Costs for the tests of several modules.
 import random
 import ./costs { Cost, Costs }
+import ./entries
 import ./groups { Group, UnitCount }
 
 pub fn costs_by(unit_count: UnitCount, cost_of: fn(Group) -> Cost) -> Costs {
@@ -12,6 +13,20 @@ pub fn costs_by(unit_count: UnitCount, cost_of: fn(Group) -> Cost) -> Costs {
 // Costs that depend only on how many units a group has.
 pub fn by_size(costs: [Cost]) -> Costs {
   costs_by(costs.size, group => costs[groups.members(group).size - 1])
+}
+
+// Writes a costs file, with the smallest groups first. With a seed, it shuffles each line's names,
+// and the lines that come after the single units'.
+pub fn costs_file(names: [Text], costs: Costs, seed: u32? = none) -> Text {
+  var rng = random.new(seed else 0)
+  var lines = groups.by_size(costs.unit_count).map(group => {
+    var named = groups.members(group).map(unit => names[unit])
+    if seed is not none { rng.shuffle(edit named) }
+    "{named.join("+")} = {entries.money(costs.alone[group])}\n"
+  })
+
+  if seed is not none { rng.shuffle(edit lines[costs.unit_count..]) }
+  lines.join("")
 }
 
 pub type Shape =

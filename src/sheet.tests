@@ -1,5 +1,4 @@
-import random
-import ./samples { Sample }
+import ./samples { Sample, costs_file }
 
 test "a unit's name is matched whatever its case, and is kept as its own line has it" {
   expect read("zoë + MAIN = 1.01\nMain = 0.60\nZoë = 0.50")
@@ -40,15 +39,7 @@ test "every cost is read, in whatever order the combinations and their names com
 ) {
   costs = sample.costs()
   names = List.filled_by(costs.unit_count, unit => "Unit {unit}")
-  var rng = random.new(sample.seed)
-  var lines = groups.by_size(costs.unit_count).map(group => {
-    var named = groups.members(group).map(unit => names[unit])
-    rng.shuffle(edit named)
-    "{named.join("+")} = {entries.money(costs.alone[group])}"
-  })
-
-  rng.shuffle(edit lines[costs.unit_count..])
-  expect read(lines.join("\n")) == Sheet { names, costs }
+  expect read(costs_file(names, costs, sample.seed)) == Sheet { names, costs }
 }
 
 test "every missing cost is listed" {

@@ -1,7 +1,8 @@
 // Testing a proposal with --test.
 import server/scenarios { CommandResult, run_command, write_file }
-import ../groups
-import ../main { harbor_hires, propose, quarry_proof, refusal, six_units, with_tool }
+import ../main {
+  half_cent_costs, harbor_hires, propose, quarry_proof, refusal, six_units, with_tool,
+}
 
 test "a proposal that overcharges a group fails" with scenarios {
   expected = """
@@ -87,13 +88,6 @@ test "a producer is shown why no proposal can pass" with scenarios {
 }
 
 test "--test says so if the Nucleolus shares overcharge a group too" with scenarios {
-  var costs = ""
-  for group in groups.by_size(4) {
-    names = groups.members(group).map(unit => ["Main", "Second", "Stunts", "Aerial"][unit])
-    cost = ["1,000.00", "1,500.01", "2,250.02", "3,000.02"][names.size - 1]
-    costs.add("{names.join(" + ")} = {cost}\n")
-  }
-
   expected = """
     The proposal fails:
     - Main + Second would pay 0.01 less alone.
@@ -115,7 +109,7 @@ test "--test says so if the Nucleolus shares overcharge a group too" with scenar
 
     """
   with_tool(() => {
-    write_file("costs", costs)
+    write_file("costs", half_cent_costs())
     write_file("proposal", "Main = 750.01\nSecond = 750.01\nStunts = 750.00\nAerial = 750.00\n")
     expect run_command("costs --test proposal --top 2")
       == CommandResult { exit_code: 1, stdout: expected }

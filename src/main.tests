@@ -17,9 +17,9 @@ pub fn with_tool(scene: fn()) {
   })
 }
 
-pub fn run_on(costs: Str) -> CommandResult {
+pub fn run_on(costs: Str, options: Str = "") -> CommandResult {
   write_file("costs", costs)
-  run_command("costs")
+  run_command("costs {options}")
 }
 
 pub fn run_on_plan(text: Str, options: Str = "") -> CommandResult {

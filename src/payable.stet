@@ -15,7 +15,8 @@ import ./terms {
 }
 
 // The search moves a share by less than this many cents. Its work grows with the sixth power of
-// that, and no sheet is known that needs more than 3.
+// that. There's little to spare, since a sheet in command/splits.tests needs a move of 4 cents, but
+// none is known that needs more.
 const reach = 5
 
 // Returns the best rounding of the nucleolus, unless that overcharges a group and some nearby split

@@ -146,6 +146,15 @@ test "a group to hire for has to name the plan's units, once each" with scenario
   })
 }
 
+test "a group with a unit that isn't in the plan is refused" with scenarios {
+  with_tool(() => {
+    expect run_on_plan(
+      "[Power]\n100 for 900.00\nMain = 180\nStunts = 60\n",
+      "--hire 'Main + Aerial'",
+    ) == refusal("--hire: Aerial isn't one of the plan's units: Main, Stunts")
+  })
+}
+
 test "a plan's costs are printed as a file, with the smallest groups first" with scenarios {
   expected = """
     Main = 1,500.50
@@ -187,4 +196,11 @@ test "the printed file keeps a unit whose name could start a comment" with scena
   name = each("#", "#2", "\u{feff}#", "\u{feff}# 2", "\u{200b}# 2", "[A]")
   units = each("{name}= 1\nB = 2\nC = 4", "B = 2\n{name}= 1\nC = 4")
   with_tool(() => expect_same_split("[Power]\n3 for 5\n{units}"))
+}
+
+test "a unit that's just called # is printed with no space after it" with scenarios {
+  with_tool(() => {
+    expect run_on_plan("[Power]\n0100 for 900.00\n#= 60 0\n#2 = 30 150\n", "--costs")
+      == CommandResult { stdout: "#= 900.00\n#2 = 2,700.00\n#+ #2 = 2,700.00\n" }
+  })
 }

@@ -1,8 +1,10 @@
 // Testing a proposal with --test.
 import server/scenarios { CommandResult, run_command, write_file }
 import ../main {
-  half_cent_costs, harbor_hires, propose, quarry_proof, refusal, six_units, with_tool,
+  film_units, run_on, half_cent_costs, harbor_hires, propose, quarry_proof, refusal, six_units,
+  with_tool,
 }
+import ../samples { costs_by, costs_file }
 
 test "a proposal that overcharges a group fails" with scenarios {
   expected = """
@@ -84,6 +86,49 @@ test "a producer is shown why no proposal can pass" with scenarios {
   with_tool(() => {
     ran = propose("quarry", "4999.99", "5000", "5000.01")
     expect ran.exit_code == 1 and ran.stdout.starts_with("{verdict}\n\n{quarry_proof()}")
+  })
+}
+
+test "the proof comes before the comparison, and can count a group twice" with scenarios {
+  // Main is cheap with any one other unit, and so are the other three together.
+  costs =
+    costs_by(4, group => if group is 0b0011 | 0b0101 | 0b1001 | 0b1110 { 500_000 } else { 900_000 })
+  expected = """
+    The proposal fails:
+    - Second + Stunts + Aerial would pay 1,750.00 less alone.
+
+    No split can satisfy every group. These groups' costs prove it:
+
+    Group                        Alone  Counted      Total
+    Main + Second             5,000.00        1   5,000.00
+    Main + Stunts             5,000.00        1   5,000.00
+    Main + Aerial             5,000.00        1   5,000.00
+    Second + Stunts + Aerial  5,000.00        2  10,000.00
+    In all                                       25,000.00
+
+    Every unit is counted 3 times, so under any split these groups pay 3 x 9,000.00 = 27,000.00.
+    That's 2,000.00 more than they'd pay alone, so at least one is overcharged.
+
+    Unit    Proposed  Nucleolus  Difference
+    Main    2,250.00   3,600.00   -1,350.00
+    Second  2,250.00   1,800.00      450.00
+    Stunts  2,250.00   1,800.00      450.00
+    Aerial  2,250.00   1,800.00      450.00
+    In all  9,000.00   9,000.00        0.00
+
+    Group                        Alone      Pays      Saves
+    Second + Stunts + Aerial  5,000.00  6,750.00  -1,750.00  overcharged
+    Main + Second             5,000.00  4,500.00     500.00
+    Not shown: 12 more groups.
+
+    """
+  with_tool(() => {
+    write_file(
+      "proposal",
+      "Main = 2,250.00\nSecond = 2,250.00\nStunts = 2,250.00\nAerial = 2,250.00\n",
+    )
+    expect run_on(costs_file(film_units, costs), "--test proposal --top 2")
+      == CommandResult { exit_code: 1, stdout: expected }
   })
 }
 

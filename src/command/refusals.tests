@@ -31,6 +31,13 @@ test "wrong input is refused, with its file and line" with scenarios {
   })
 }
 
+test "a missing cost is listed as a line to fill in" with scenarios {
+  costs = harbor.utf8_lossy().replace("\nSecond + Stunts = 9,000.00", "")
+  with_tool(() => {
+    expect run_on(costs) == refusal("costs: missing the cost of 1 group:\nSecond + Stunts =")
+  })
+}
+
 test "a sheet that isn't UTF-8 is refused" with scenarios {
   latin1: List<u8> = ['Z', 'o', 0xeb, '=', '1']
   with_tool(() => {
@@ -102,6 +109,13 @@ test "a need with a space between its thousands is refused, where that shows" wi
 
   with_tool(() => {
     expect run_on_plan("[Meals]\n1 for 12.00\n{needs}\n") == refusal(message)
+  })
+}
+
+test "a need that's out of range is named before its line's other mistakes" with scenarios {
+  with_tool(() => {
+    expect run_on_plan("[Power]\n100 for 900.00\nMain =\t050\t\t10001\n")
+      == refusal("plan:3: expected a need from 0 to 10000, with no commas, but found \"10001\"")
   })
 }
 

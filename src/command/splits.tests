@@ -1,6 +1,10 @@
 // Splitting the bill in a costs file.
 import server/scenarios { CommandResult, run_command, write_file }
-import ../main { harbor_shares, quarry_proof, run_on, six_units, with_tool }
+import ../groups
+import ../main {
+  film_units, half_cent_costs, harbor_shares, quarry_proof, run_on, six_units, with_tool,
+}
+import ../samples { costs_by, costs_file }
 
 test "it prints the shares and each group's savings" with scenarios {
   savings = """
@@ -44,6 +48,25 @@ test "a share that's less than a cent below zero keeps its sign" with scenarios 
     printed = run_on("A = 1.01\nB = 0.50\nA + B = 0.50").stdout
     expect printed.contains("\nB           -0.01             0.00  - 1/2 cent\n")
   })
+}
+
+test "a sheet from another editor is read as it looks" with scenarios {
+  costs = "\u{feff}# Second Unit brings its own generator.\r\nsecond\u{a0}unit+MAIN = 5000\r\n\r\n"
+    + "Main\t= 9,000.01\r\nSecond  Unit = 1,000.0\r\n"
+  expected = """
+    With these shares, no group pays more than it would alone.
+
+    Unit             Share  Before rounding
+    Main          6,500.01         6,500.00  + 1/2 cent
+    Second Unit  -1,500.01        -1,500.00  - 1/2 cent
+    Whole bill    5,000.00
+
+    Group           Alone       Pays     Saves
+    Main         9,000.01   6,500.01  2,500.00
+    Second Unit  1,000.00  -1,500.01  2,500.01
+
+    """
+  with_tool(() => { expect run_on(costs) == CommandResult { stdout: expected } })
 }
 
 test "if no split satisfies every group, it shows the groups that prove it" with scenarios {
@@ -99,6 +122,29 @@ test "it says so if only fractions of a cent satisfy every group" with scenarios
   })
 }
 
+test "if whole cents can't satisfy every group, it prints the best rounding" with scenarios {
+  expected = """
+    The exact shares satisfy every group, but every way of rounding them to cents overcharges one.
+    With these shares, no group is overcharged by more than 0.01.
+
+    Unit           Share  Before rounding
+    Main          750.01           750.00  + 1/2 cent
+    Second        750.01           750.00  + 1/2 cent
+    Stunts        750.00           750.00  + 1/2 cent
+    Aerial        750.00           750.00  + 1/2 cent
+    Whole bill  3,000.02
+
+    Group             Alone      Pays  Saves
+    Main + Second  1,500.01  1,500.02  -0.01  overcharged
+    Main + Stunts  1,500.01  1,500.01   0.00
+    Not shown: 12 more groups.
+
+    """
+  with_tool(() => {
+    expect run_on(half_cent_costs(), "--top 2") == CommandResult { exit_code: 1, stdout: expected }
+  })
+}
+
 test "no group is overcharged if whole cents can avoid it, though no rounding can" with scenarios {
   expected = """
     With these shares, no group pays more than it would alone.
@@ -122,5 +168,45 @@ test "no group is overcharged if whole cents can avoid it, though no rounding ca
     write_file("proposal", "A=1000\nB=1000\nC=1000\nD=1000\nE=1000\nF=1000")
     tested = run_command("costs --test proposal")
     expect tested.exit_code == 0 and tested.stdout.contains("\nA       1,000.00     949.99 ")
+  })
+}
+
+// No sheet is known that needs a larger move than this one. See `reach` in payable.stet.
+test "a share moves by four cents, if that's what it takes to satisfy every group" with scenarios {
+  weights = [5, -1, -2, -2, 4, -3, -1]
+  costs = costs_by(7, group => {
+    members = groups.members(group)
+    fee = match members.sum(unit => weights[unit]) {
+      0 | -1 => 0
+      9 => 8
+      else => 500
+    }
+
+    100_000 * members.size + fee
+  })
+
+  expected = """
+    With these shares, no group pays more than it would alone.
+    Every rounding of the exact shares overcharges a group, so these have moved a little further.
+
+    Unit           Share  Before rounding
+    Main        1,000.00         1,000.04
+    Second      1,000.00           999.99  + 1/5 cent
+    Stunts      1,000.00           999.98  + 2/5 cent
+    Aerial      1,000.00           999.98  + 2/5 cent
+    Splinter    1,000.00         1,000.03  + 1/5 cent
+    VFX         1,000.00           999.97  + 3/5 cent
+    Marine      1,000.00           999.99  + 1/5 cent
+    Whole bill  7,000.00
+
+    Group                   Alone      Pays  Saves
+    Second               1,000.00  1,000.00   0.00
+    Marine               1,000.00  1,000.00   0.00
+    Main + Stunts + VFX  3,000.00  3,000.00   0.00
+    Not shown: 123 more groups.
+
+    """
+  with_tool(() => {
+    expect run_on(costs_file(film_units, costs), "--top 3") == CommandResult { stdout: expected }
   })
 }

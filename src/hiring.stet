@@ -7,7 +7,7 @@ import ./hire_terms {
   least_starting_below, meets, price_of,
 }
 
-pub const max_quantity = 10_000  // This limit comes from the spec, for both sizes and needs.
+pub const max_quantity = 10_000  // README.md gives users this limit, for both sizes and needs.
 
 pub type PieceSize = Int where 1 <= it <= max_quantity
 

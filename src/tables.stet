@@ -11,7 +11,7 @@ import ./pricing
 import ./sheet { Sheet }
 import ./terms { overcharged_count, saved, whole }
 
-// The most groups that the table of savings may list. These limits come from the ticket for --top.
+// The most groups that the table of savings may list. README.md gives users these limits.
 pub type Top = Int where 1 <= it <= 1000
 
 // Names line up on the left, and numbers on the right.

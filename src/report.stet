@@ -33,6 +33,36 @@ const passes =
 // or if the text has no split.
 pub data Report { text: Text, is_satisfying: Bool }
 
+// What came of putting the nucleolus into whole cents. Each report words it in its own way.
+type Outcome =
+  | all_is_well                    // a rounding satisfies every group
+  | shares_moved                   // no rounding does, but whole cents a little further away do
+  | cents_overcharge(worst: i128)  // the exact shares do, but no whole cents near them
+  | no_split_works(Cover)          // not even the exact shares do, as these groups prove
+
+fn outcome_of(costs: Costs, solution: Solution, cents: Split) -> Outcome {
+  proved require is_solution(costs, solution), is_best_to_pay(costs, solution.split, cents)
+  spec exact = solution.split
+  claim (result is :all_is_well | :shares_moved) == overcharges_nobody(costs, cents)
+  claim (result is :shares_moved) == not rounds(costs, exact, cents)
+  claim (result is :no_split_works(_)) == not overcharges_nobody(costs, exact)
+  claim if solution.obstacle is some(cover) { result == :no_split_works(cover) }
+  claim if result is :cents_overcharge(worst) {
+    every_rounding_overcharges(costs, exact) and worst == costs.worst_overcharge(cents)
+  }
+
+  if solution.obstacle is some(cover) {
+    // The obstacle rules out the exact shares, and those in cents too, which add up to the bill.
+    proof covers.obstacle_stops(costs, cover, exact)
+    proof covers.obstacle_stops(costs, cover, cents)
+    return :no_split_works(cover)
+  }
+
+  if not rounding.is_rounding(costs, solution.split, cents) { return :shares_moved }
+  worst = costs.worst_overcharge(cents)
+  if worst == 0 { :all_is_well } else { :cents_overcharge(worst) }
+}
+
 pub fn on_nucleolus(sheet: Sheet, top: Top? = none) -> Report {
   spec solved = nucleolus.solve(sheet.costs)
   spec exact = solved.split
@@ -43,7 +73,7 @@ pub fn on_nucleolus(sheet: Sheet, top: Top? = none) -> Report {
     if satisfies_nearby(sheet.costs, exact, other) { result.is_satisfying }
   }
 
-  claim result.text.starts_with(verdict_on(sheet, solved, to_pay))
+  claim result.text.starts_with(verdict_on(sheet, outcome_of(sheet.costs, solved, to_pay)))
   claim result.text.contains(tables.shares(sheet, to_pay, exact).text())
   claim result.text.contains(tables.savings(sheet, to_pay, top).text())
 
@@ -51,7 +81,7 @@ pub fn on_nucleolus(sheet: Sheet, top: Top? = none) -> Report {
   cents = payable.shares(sheet.costs, solution)
   Report {
     text: paragraphs([
-      verdict_on(sheet, solution, cents),
+      verdict_on(sheet, outcome_of(sheet.costs, solution, cents)),
       tables.shares(sheet, cents, solution.split).text(),
       tables.savings(sheet, cents, top).text(),
     ]),
@@ -60,41 +90,29 @@ pub fn on_nucleolus(sheet: Sheet, top: Top? = none) -> Report {
 }
 
 // Says whether the shares in cents satisfy every group, and if they don't, why not.
-fn verdict_on(sheet: Sheet, solution: Solution, cents: Split) -> Text {
-  proved require is_solution(sheet.costs, solution),
-    is_best_to_pay(sheet.costs, solution.split, cents)
-  claim result.starts_with(satisfied) == overcharges_nobody(sheet.costs, cents)
-  claim result.starts_with(impossible) == not overcharges_nobody(sheet.costs, solution.split)
-  claim if solution.obstacle is some(cover) { result.starts_with(impossibility(sheet, cover)) }
-  claim if result.starts_with(unroundable) {
-    overcharges_nobody(sheet.costs, solution.split)
-      and every_rounding_overcharges(sheet.costs, solution.split)
+fn verdict_on(sheet: Sheet, outcome: Outcome) -> Text {
+  proved require if outcome is :no_split_works(cover) {
+    figures_show_overcharge(sheet.costs, cover)
   }
 
-  claim if overcharges_nobody(sheet.costs, solution.split)
-      and not overcharges_nobody(sheet.costs, cents) {
-    result.starts_with(unroundable)
+  claim result.starts_with(satisfied) == (outcome is :all_is_well | :shares_moved)
+  claim result.starts_with(impossible) == (outcome is :no_split_works(_))
+  claim result.starts_with(unroundable) == (outcome is :cents_overcharge(_))
+  claim (result == satisfied + moved_further) == (outcome is :shares_moved)
+  claim if outcome is :no_split_works(cover) { result.starts_with(impossibility(sheet, cover)) }
+
+  match outcome {
+    :all_is_well => satisfied
+    :shares_moved => satisfied + moved_further
+    :cents_overcharge(worst) =>
+      unroundable + "With these shares, no group is overcharged by more than {money(worst)}.\n"
+    :no_split_works(cover) => {
+      text = impossibility(sheet, cover)
+        + "\nBefore rounding, these shares make the worst overcharge as small as it can be.\n"
+      prove text[0] == 'N'  // No other headline starts like this.
+      text
+    }
   }
-
-  claim (result == satisfied + moved_further) == not rounds(sheet.costs, solution.split, cents)
-
-  if solution.obstacle is some(cover) {
-    // The obstacle rules out the exact shares, and those in cents too.
-    proof covers.obstacle_stops(sheet.costs, cover, solution.split)
-    proof covers.obstacle_stops(sheet.costs, cover, cents)  // They add up to the bill as well.
-    text = impossibility(sheet, cover)
-      + "\nBefore rounding, these shares make the worst overcharge as small as it can be.\n"
-    prove text[0] == 'N'  // No other headline starts like this.
-    return text
-  }
-
-  if not rounding.is_rounding(sheet.costs, solution.split, cents) {
-    return satisfied + moved_further
-  }
-
-  worst = sheet.costs.worst_overcharge(cents)
-  if worst == 0 { return satisfied }
-  unroundable + "With these shares, no group is overcharged by more than {money(worst)}.\n"
 }
 
 // Tests a proposal, which is in whole cents, and sets it beside the nucleolus.
@@ -113,7 +131,7 @@ pub fn on_proposal(sheet: Sheet, proposal: Split, top: Top? = none) -> Report {
   // aren't a rounding of the exact ones.
   claim if not overcharges_nobody(sheet.costs, to_pay) {
     if overcharges_nobody(sheet.costs, solved.split) {
-      result.text.contains(nucleolus_overcharges(sheet.costs.worst_overcharge(to_pay)))
+      result.text.contains(overcharge_warning(sheet.costs.worst_overcharge(to_pay)))
     } else {
       result.text.contains(impossible)
     }
@@ -134,7 +152,7 @@ pub fn on_proposal(sheet: Sheet, proposal: Split, top: Top? = none) -> Report {
   Report {
     text: paragraphs([
       verdict,
-      caveat_on(sheet, solution, cents),
+      caveat_on(sheet, outcome_of(sheet.costs, solution, cents)),
       tables.comparison(sheet, proposal, cents).text(),
       tables.savings(sheet, proposal, top).text(),
     ]),
@@ -142,35 +160,27 @@ pub fn on_proposal(sheet: Sheet, proposal: Split, top: Top? = none) -> Report {
   }
 }
 
-// Says what the reader of a proposal's report should know about the nucleolus in cents. It's empty
-// if those shares are a rounding that satisfies every group.
-fn caveat_on(sheet: Sheet, solution: Solution, cents: Split) -> Text {
-  proved require is_solution(sheet.costs, solution),
-    is_best_to_pay(sheet.costs, solution.split, cents)
-  claim result.is_empty()
-    == (rounds(sheet.costs, solution.split, cents) and overcharges_nobody(sheet.costs, cents))
-  claim result.starts_with(impossible) == not overcharges_nobody(sheet.costs, solution.split)
-  claim if solution.obstacle is some(cover) { result == impossibility(sheet, cover) }
-  claim if overcharges_nobody(sheet.costs, solution.split)
-      and not overcharges_nobody(sheet.costs, cents) {
-    result == nucleolus_overcharges(sheet.costs.worst_overcharge(cents))
+// Says what the reader of a proposal's report should know about the nucleolus in cents.
+fn caveat_on(sheet: Sheet, outcome: Outcome) -> Text {
+  proved require if outcome is :no_split_works(cover) {
+    figures_show_overcharge(sheet.costs, cover)
   }
 
-  claim (result == nucleolus_moved_further) == not rounds(sheet.costs, solution.split, cents)
+  claim result.is_empty() == (outcome is :all_is_well)
+  claim result.starts_with(impossible) == (outcome is :no_split_works(_))
+  claim (result == nucleolus_moved_further) == (outcome is :shares_moved)
+  claim if outcome is :cents_overcharge(worst) { result == overcharge_warning(worst) }
+  claim if outcome is :no_split_works(cover) { result == impossibility(sheet, cover) }
 
-  if solution.obstacle is some(cover) {
-    // The obstacle rules out the exact shares, and those in cents too.
-    proof covers.obstacle_stops(sheet.costs, cover, solution.split)
-    proof covers.obstacle_stops(sheet.costs, cover, cents)
-    return impossibility(sheet, cover)
+  match outcome {
+    :all_is_well => ""
+    :shares_moved => nucleolus_moved_further
+    :cents_overcharge(worst) => overcharge_warning(worst)
+    :no_split_works(cover) => impossibility(sheet, cover)
   }
-
-  if not rounding.is_rounding(sheet.costs, solution.split, cents) { return nucleolus_moved_further }
-  worst = sheet.costs.worst_overcharge(cents)
-  if worst == 0 { "" } else { nucleolus_overcharges(worst) }
 }
 
-fn nucleolus_overcharges(worst: i128) -> Text {
+fn overcharge_warning(worst: i128) -> Text {
   unroundable + "The Nucleolus shares overcharge a group by {money(worst)}.\n"
 }
 

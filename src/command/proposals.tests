@@ -1,7 +1,7 @@
 // Testing a proposal with --test.
 import server/scenarios { CommandResult, run_command, write_file }
 import ../main {
-  film_units, run_on, half_cent_costs, harbor_hires, propose, quarry_proof, refusal, six_units,
+  film_units, half_cent_costs, harbor_hires, propose, quarry_proof, refusal, run_on, six_units,
   with_tool,
 }
 import ../samples { costs_by, costs_file }

@@ -123,7 +123,7 @@ fn main() -> u8 {
     if io.with_stdout failed _ {
       result == 3
     } else {
-      io.printed() == answer.text.bytes and result == if answer.is_satisfying { 0 } else { 1 }
+      io.printed() == answer.text.bytes and result == if answer.finds_fault { 1 } else { 0 }
     }
   }
 
@@ -143,7 +143,7 @@ fn main() -> u8 {
     return 2
   }
 
-  print(answer.text, if answer.is_satisfying { 0 } else { 1 })
+  print(answer.text, if answer.finds_fault { 1 } else { 0 })
 }
 
 // Returns `exit_code`, or 3 if the text couldn't be written.

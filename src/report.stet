@@ -29,9 +29,9 @@ const nucleolus_moved_further = "Every rounding of the exact shares overcharges 
 const passes =
   "The proposal passes: it adds up to the bill, and no group pays more than it would alone.\n"
 
-// `is_satisfying` is true if the split in the text adds up to the bill and overcharges no group,
-// or if the text has no split.
-pub data Report { text: Text, is_satisfying: Bool }
+// `finds_fault` is true if the text judges a split that doesn't add up to the bill, or that
+// overcharges a group.
+pub data Report { text: Text, finds_fault: Bool = false }
 
 // What came of putting the nucleolus into whole cents. Each report words it in its own way.
 type Outcome =
@@ -68,9 +68,9 @@ pub fn on_nucleolus(sheet: Sheet, top: Top? = none) -> Report {
   spec exact = solved.split
   spec to_pay = payable.shares(sheet.costs, solved)
   claim is_nucleolus(sheet.costs, exact) and is_best_to_pay(sheet.costs, exact, to_pay)
-  claim result.is_satisfying == overcharges_nobody(sheet.costs, to_pay)
+  claim result.finds_fault == not overcharges_nobody(sheet.costs, to_pay)
   claim every other: Split {
-    if satisfies_nearby(sheet.costs, exact, other) { result.is_satisfying }
+    if satisfies_nearby(sheet.costs, exact, other) { not result.finds_fault }
   }
 
   claim result.text.starts_with(verdict_on(sheet, outcome_of(sheet.costs, solved, to_pay)))
@@ -85,7 +85,7 @@ pub fn on_nucleolus(sheet: Sheet, top: Top? = none) -> Report {
       tables.shares(sheet, cents, solution.split).text(),
       tables.savings(sheet, cents, top).text(),
     ]),
-    is_satisfying: sheet.costs.satisfies_everyone(cents),
+    finds_fault: not sheet.costs.satisfies_everyone(cents),
   }
 }
 
@@ -120,9 +120,9 @@ pub fn on_proposal(sheet: Sheet, proposal: Split, top: Top? = none) -> Report {
   require proposal.shares.size == sheet.costs.unit_count, proposal.parts_per_cent == 1
   spec solved = nucleolus.solve(sheet.costs)
   spec to_pay = payable.shares(sheet.costs, solved)
-  claim result.is_satisfying
-    == (adds_up(sheet.costs, proposal) and overcharges_nobody(sheet.costs, proposal))
-  claim result.text.starts_with(passes) == result.is_satisfying
+  claim result.finds_fault
+    == not (adds_up(sheet.costs, proposal) and overcharges_nobody(sheet.costs, proposal))
+  claim result.text.starts_with(passes) == not result.finds_fault
   claim result.text.contains(tables.savings(sheet, proposal, top).text())
   claim result.text.contains(tables.comparison(sheet, proposal, to_pay).text())
   claim if solved.obstacle is some(cover) { result.text.contains(impossibility(sheet, cover)) }
@@ -156,7 +156,7 @@ pub fn on_proposal(sheet: Sheet, proposal: Split, top: Top? = none) -> Report {
       tables.comparison(sheet, proposal, cents).text(),
       tables.savings(sheet, proposal, top).text(),
     ]),
-    is_satisfying,
+    finds_fault: not is_satisfying,
   }
 }
 
@@ -246,22 +246,22 @@ fn conclusion(times: Int, bill: i128, shared: i128, alone: i128) -> Text {
 
 // Follows a report on a plan's costs with what all of its units hire together.
 pub fn Report.with_hires(self, plan: Plan) -> Report {
-  claim result.is_satisfying == @is_satisfying and result.text.starts_with(@text)
+  claim result.finds_fault == @finds_fault and result.text.starts_with(@text)
   claim result.text.ends_with(tables.hires(plan, plan.everyone()).text())
 
   Report {
     text: @text + "\n" + tables.hires(plan, plan.everyone()).text(),
-    is_satisfying: @is_satisfying,
+    finds_fault: @finds_fault,
   }
 }
 
 pub fn on_hires(plan: Plan, group: Group) -> Report {
-  claim result.is_satisfying and result.text == tables.hires(plan, group).text()
+  claim not result.finds_fault and result.text == tables.hires(plan, group).text()
 
-  Report { text: tables.hires(plan, group).text(), is_satisfying: true }
+  Report { text: tables.hires(plan, group).text() }
 }
 
-pub fn on_costs(sheet: Sheet) -> Report { Report { text: sheet.text(), is_satisfying: true } }
+pub fn on_costs(sheet: Sheet) -> Report { Report { text: sheet.text() } }
 
 // Puts a blank line between the texts, and leaves out those that are empty.
 fn paragraphs(texts: [Text]) -> Text {

@@ -86,7 +86,7 @@ test "the printed shares are the nucleolus, add up, and give the printed savings
     expect (share * bottom - top).abs() < reach * bottom
   }
 
-  expect report.is_satisfying == expect_savings(report.text, costs, shares).is_empty()
+  expect report.finds_fault == not expect_savings(report.text, costs, shares).is_empty()
 }
 
 test "if any split in whole cents satisfies every group, the printed one does" {
@@ -96,7 +96,7 @@ test "if any split in whole cents satisfies every group, the printed one does" {
     report = on_nucleolus(sheet_of(costs))
     shares = rows_under("Share", report.text)[..costs.unit_count].map(row => cents_in(row[1]))
     expect shares.sum() == costs.bill()
-    expect expect_savings(report.text, costs, shares) == [] and report.is_satisfying
+    expect expect_savings(report.text, costs, shares) == [] and not report.finds_fault
   }
 }
 
@@ -211,7 +211,7 @@ test "--test says what happened in rounding just when a run without it does" {
         expect parts[1] == expected and parts[2].starts_with("Unit ")
       }
 
-      verdicts.add((note is not none, tested.is_satisfying))
+      verdicts.add((note is not none, tested.finds_fault))
     }
   }
 
@@ -268,7 +268,7 @@ fn expect_cut(full: Report, cut: Report, top: Top) {
     return
   }
 
-  expect cut.is_satisfying == full.is_satisfying
+  expect cut.finds_fault == full.finds_fault
 
   // The savings come last, so this covers the verdict, any faults or proof, and the shares.
   before = full.text.split_text("\n\n").list()

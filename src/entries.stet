@@ -1,13 +1,9 @@
 // The lines that costs and proposals are written in, such as `Main + Stunts = 1,250.00`.
 import decimal
 import unicode
-
-// Something wrong in a file, worded for the person who wrote it.
-pub data Mistake { message: Text, line: Int? = none }
+import ./mistakes { Mistake }
 
 pub data Entry { line: Int, names: List<Text>, cents: Int }
-
-pub fn Entry.mistake(self, message: Str) -> Mistake { Mistake { message, line: @line } }
 
 // Reads every line but the blank ones and the comments.
 pub fn read(text: Str) -> List<Entry> {

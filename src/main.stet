@@ -5,7 +5,7 @@
 // Reads the files and prints the report. No other module uses a port.
 import cli
 import io
-import ./entries { Mistake }
+import ./mistakes { Mistake }
 import ./plan { Plan }
 import ./pricing
 import ./report { Report }

@@ -1,8 +1,9 @@
 // The accountant's plan: what each item can be hired for, and how much of it each unit needs.
-import ./entries { Mistake }
+import ./entries
 import ./groups { Group, Unit }
 import ./hire_terms { need_of, needs_within }
 import ./hiring { Offer }
+import ./mistakes { Mistake }
 import ./sections { Need, NeedLine, Section }
 import ./sheet { find_unit }
 
@@ -112,7 +113,10 @@ fn from_sections(written: [Section]) -> Plan {
 
     key = entries.name_key(section.name)
     if line_of.get(key) is some(earlier) {
-      fail section.mistake("{section.name} is already an item, on line {earlier}")
+      fail Mistake {
+        line: section.line,
+        message: "{section.name} is already an item, on line {earlier}",
+      }
     }
 
     line_of[key] = section.line
@@ -131,7 +135,10 @@ fn unit_names(first: Section) -> List<Text> {
   var names = List<Text>()
   for need in first.needs { sheet.add_unit(edit names, need.name, need.line) }
   if names.is_empty() {
-    fail first.mistake("{first.name} has no unit's needs, as in Main = 180 180")
+    fail Mistake {
+      line: first.line,
+      message: "{first.name} has no unit's needs, as in Main = 180 180",
+    }
   }
 
   names
@@ -143,7 +150,10 @@ fn offers_in(section: Section) -> List<Offer> {
   }
 
   if section.offers.is_empty() {
-    fail section.mistake("{section.name} has no offer, as in 100 for 900.00")
+    fail Mistake {
+      line: section.line,
+      message: "{section.name} has no offer, as in 100 for 900.00",
+    }
   }
 
   var line_of = Map<Int, Int>()
@@ -177,11 +187,16 @@ fn needs_in(section: Section, names: [Text]) -> List<List<Need>> {
       any at in 0..done { find_unit(names, section.needs[at].name) == listed }
     }
 
-    unit = find_unit(names, need.name)
-      else fail need.mistake("{need.name} isn't one of the first item's units: {names.join(", ")}")
+    unit = find_unit(names, need.name) else fail Mistake {
+      line: need.line,
+      message: "{need.name} isn't one of the first item's units: {names.join(", ")}",
+    }
 
     if line_of.get(unit) is some(earlier) {
-      fail need.mistake("{names[unit]} already has its needs, on line {earlier}")
+      fail Mistake {
+        line: need.line,
+        message: "{names[unit]} already has its needs, on line {earlier}",
+      }
     }
 
     check_days(need, section.needs[0])
@@ -191,7 +206,7 @@ fn needs_in(section: Section, names: [Text]) -> List<List<Need>> {
 
   for unit, name in names {
     if not line_of.has(unit) {
-      fail section.mistake("{section.name} is missing the needs of {name}")
+      fail Mistake { line: section.line, message: "{section.name} is missing the needs of {name}" }
     }
   }
 
@@ -201,6 +216,9 @@ fn needs_in(section: Section, names: [Text]) -> List<List<Need>> {
 fn check_days(need: NeedLine, first: NeedLine) {
   if need.by_day.size != first.by_day.size {
     days = need.by_day.size.with_noun("day", "days")
-    fail need.mistake("{need.name} has {days}, but line {first.line} has {first.by_day.size}")
+    fail Mistake {
+      line: need.line,
+      message: "{need.name} has {days}, but line {first.line} has {first.by_day.size}",
+    }
   }
 }

@@ -1,9 +1,10 @@
 // Works out from a plan what each group hires, and so what it would pay alone.
 import ./costs { Cost, Costs }
-import ./entries { Mistake, money }
+import ./entries { money }
 import ./groups { Group }
 import ./hire_terms { cost_of_days, cost_of_items, is_right_for, leaves_out_no_day }
 import ./hiring { Hires }
+import ./mistakes { Mistake }
 import ./plan { Item, Plan }
 import ./sheet { Sheet }
 

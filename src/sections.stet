@@ -1,8 +1,9 @@
 // The lines that a plan is written in, gathered under their items' headings.
 import unicode
 import ./costs { Cost }
-import ./entries { Mistake }
+import ./entries
 import ./hiring { Offer, PieceSize, max_quantity }
+import ./mistakes { Mistake }
 
 pub type Need = Int where 0 <= it <= max_quantity
 
@@ -12,8 +13,6 @@ pub data OfferLine { line: Int, offer: Offer }
 // A line such as `Main = 180 180`.
 pub data NeedLine { line: Int, name: Text, by_day: List<Need> }
 
-pub fn NeedLine.mistake(self, message: Str) -> Mistake { Mistake { message, line: @line } }
-
 // A heading such as `[Security] shared`, and the lines below it.
 pub data Section {
   line: Int,
@@ -22,8 +21,6 @@ pub data Section {
   offers: List<OfferLine> = [],
   needs: List<NeedLine> = [],
 } where is_shared or not says_shared(name)
-
-pub fn Section.mistake(self, message: Str) -> Mistake { Mistake { message, line: @line } }
 
 pub fn read(text: Str) -> List<Section> {
   var sections = List<Section>()

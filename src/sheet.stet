@@ -1,7 +1,8 @@
 // The accountant's sheet: the units' names, and what every group of them would pay alone.
 import ./costs { Cost, Costs, Split }
-import ./entries { Entry, Mistake }
+import ./entries { Entry }
 import ./groups { Group, Unit, UnitCount }
+import ./mistakes { Mistake }
 
 pub data Sheet { names: List<Text>, costs: Costs } where names.size == costs.unit_count
 
@@ -55,10 +56,14 @@ fn from_lines(lines: [Entry]) -> Sheet {
 
     group = group_in(entry, names)
     if line_of.get(group) is some(earlier) {
-      fail entry.mistake("{label_among(names, group)} already has a cost, on line {earlier}")
+      fail Mistake {
+        line: entry.line,
+        message: "{label_among(names, group)} already has a cost, on line {earlier}",
+      }
     }
 
-    alone[group] = Cost.of(entry.cents) else fail entry.mistake("a cost can't be negative")
+    alone[group] = Cost.of(entry.cents)
+      else fail Mistake { line: entry.line, message: "a cost can't be negative" }
     line_of[group] = entry.line
   }
 
@@ -105,10 +110,14 @@ fn Sheet.proposal_in(self, lines: [Entry]) -> Split {
       }
     }
 
-    [name] = entry.names else fail entry.mistake("a proposal has one unit on each line")
+    [name] = entry.names
+      else fail Mistake { line: entry.line, message: "a proposal has one unit on each line" }
     unit = unit_called(name, entry, @names)
     if line_of.get(unit) is some(earlier) {
-      fail entry.mistake("{@names[unit]} already has a share, on line {earlier}")
+      fail Mistake {
+        line: entry.line,
+        message: "{@names[unit]} already has a share, on line {earlier}",
+      }
     }
 
     shares[unit] = entry.cents
@@ -156,9 +165,10 @@ pub fn find_unit(names: [Text], name: Str) -> Unit? {
 }
 
 fn unit_called(name: Str, entry: Entry, names: [Text]) -> Unit {
-  find_unit(names, name) else fail entry.mistake(
-    "{name} isn't one of the units with a cost of its own: {names.join(", ")}"
-  )
+  find_unit(names, name) else fail Mistake {
+    line: entry.line,
+    message: "{name} isn't one of the units with a cost of its own: {names.join(", ")}",
+  }
 }
 
 fn group_in(entry: Entry, names: [Text]) -> Group {
@@ -171,7 +181,10 @@ fn group_in(entry: Entry, names: [Text]) -> Group {
   var group: Group = 0
   for name in entry.names {
     unit = unit_called(name, entry, names)
-    if groups.has(group, unit) { fail entry.mistake("{name} is named twice") }
+    if groups.has(group, unit) {
+      fail Mistake { line: entry.line, message: "{name} is named twice" }
+    }
+
     group |= groups.alone(unit)
   }
 

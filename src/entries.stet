@@ -1,6 +1,6 @@
 // The lines that costs and proposals are written in, such as `Main + Stunts = 1,250.00`.
-import decimal
 import unicode
+import ./amounts { money, read_amount }
 import ./mistakes { Mistake }
 
 pub data Entry { line: Int, names: List<Text>, cents: Int }
@@ -64,21 +64,6 @@ pub fn read_names(text: Str, line: Int?) -> List<Text> {
   names
 }
 
-// Reads an amount, in cents.
-pub fn read_amount(amount: Str, line: Int) -> Int {
-  if not is_amount(amount) {
-    fail Mistake {
-      line,
-      message: "expected an amount such as 1250 or 1,250.00, but found \"{amount}\"",
-    }
-  }
-
-  decimal.read(amount.replace(",", ""), 2) else fail Mistake {
-    line,
-    message: "{amount} is too large: amounts go up to {money(Int.max_value())}",
-  }
-}
-
 // Two names are the same unit's if they have the same key. Text that's pasted from a document can
 // bring odd spaces and invisible characters with it, and nobody could see that those differ.
 pub fn name_key(name: Str) -> Text { unicode.name_key(single_spaced(visible(name))) }
@@ -88,22 +73,6 @@ pub fn visible(text: Str) -> Text {
 }
 
 pub fn single_spaced(text: Str) -> Text { unicode.words(text).join(" ") }
-
-// Commas have to separate thousands, so that 12,50 or 0,125 is refused and isn't misread.
-fn is_amount(text: Str) -> Bool {
-  (whole, fraction) = text.trim_prefix("-").cut('.')
-  if fraction is some(cents) and not (is_digits(cents) and cents.size <= 2) { return false }
-
-  digits = whole.replace(",", "")
-  is_digits(digits) and (whole == digits or (whole == digits.with_commas() and whole[0] != '0'))
-}
-
-fn is_digits(text: Str) -> Bool {
-  not text.is_empty() and text.bytes.all(byte => byte.is_digit())
-}
-
-// Writes cents as an amount, in a form that `read` accepts.
-pub fn money(cents: i128) -> Text { decimal.text(cents, 2).with_commas() }
 
 // Writes a line that `read` reads back, even as a file's first.
 pub fn line_for(label: Str, cents: Int) -> Text {

@@ -1,6 +1,6 @@
 // Plans for the tests of several modules, and a plain model of what their groups pay.
 import random
-import ./entries { money }
+import ./amounts { money }
 import ./groups { UnitCount }
 
 pub data PlainItem { is_shared: Bool, offers: List<(Int, Int)>, needs: List<List<Int>> }

@@ -1,6 +1,6 @@
 // Works out from a plan what each group hires, and so what it would pay alone.
+import ./amounts { money }
 import ./costs { Cost, Costs }
-import ./entries { money }
 import ./groups { Group }
 import ./hire_terms { cost_of_days, cost_of_items, is_right_for, leaves_out_no_day }
 import ./hiring { Hires }

@@ -1,7 +1,7 @@
 // What the command prints. The verdict comes first, since the table of groups can have 126 rows.
+import ./amounts { money }
 import ./costs { Costs, Split }
 import ./covers { Cover }
-import ./entries { money }
 import ./groups { Group }
 import ./nucleolus { Solution }
 import ./payable

@@ -1,7 +1,7 @@
 // Costs for the tests of several modules.
 import random
+import ./amounts { money }
 import ./costs { Cost, Costs }
-import ./entries
 import ./groups { Group, UnitCount }
 
 pub fn costs_by(unit_count: UnitCount, cost_of: fn(Group) -> Cost) -> Costs {
@@ -22,7 +22,7 @@ pub fn costs_file(names: [Text], costs: Costs, seed: u32? = none) -> Text {
   var lines = groups.by_size(costs.unit_count).map(group => {
     var named = groups.members(group).map(unit => names[unit])
     if seed is not none { rng.shuffle(edit named) }
-    "{named.join("+")} = {entries.money(costs.alone[group])}\n"
+    "{named.join("+")} = {money(costs.alone[group])}\n"
   })
 
   if seed is not none { rng.shuffle(edit lines[costs.unit_count..]) }

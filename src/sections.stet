@@ -1,5 +1,6 @@
 // The lines that a plan is written in, gathered under their items' headings.
 import unicode
+import ./amounts { read_amount }
 import ./costs { Cost }
 import ./entries
 import ./hiring { Offer, PieceSize, max_quantity }
@@ -100,7 +101,7 @@ fn read_offer(text: Str, line: Int) -> OfferLine {
   }
 
   size = read_quantity(number, "size", 1, line)
-  price = Cost.of(entries.read_amount(amount, line))
+  price = Cost.of(read_amount(amount, line))
     else fail Mistake { line, message: "a price can't be negative" }
 
   OfferLine { line, offer: Offer { size, price } }

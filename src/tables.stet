@@ -1,8 +1,8 @@
 // The reports' tables. Their cells stay apart until they're printed, so that claims can name them.
 import unicode
+import ./amounts { money }
 import ./costs { Split }
 import ./covers { Cover }
-import ./entries { money }
 import ./groups { Group }
 import ./hire_terms { cost_of_items }
 import ./hiring { Offer }

@@ -2,6 +2,7 @@
 import unicode
 import ./amounts { money, read_amount }
 import ./mistakes { Mistake }
+import ./names { read_names }
 
 pub data Entry { line: Int, names: List<Text>, cents: Int }
 
@@ -53,26 +54,6 @@ fn read_entry(text: Str, line: Int) -> Entry {
 
   Entry { line, names: read_names(before, line), cents: read_amount(unicode.trim(after), line) }
 }
-
-// Reads units' names, such as `Main + Stunts`.
-pub fn read_names(text: Str, line: Int?) -> List<Text> {
-  names = text.split('+').map(name => single_spaced(name))
-  if names.any(name => name_key(name).is_empty()) {
-    fail Mistake { line, message: "a unit's name is missing" }
-  }
-
-  names
-}
-
-// Two names are the same unit's if they have the same key. Text that's pasted from a document can
-// bring odd spaces and invisible characters with it, and nobody could see that those differ.
-pub fn name_key(name: Str) -> Text { unicode.name_key(single_spaced(visible(name))) }
-
-pub fn visible(text: Str) -> Text {
-  unicode.split_where(text, char => unicode.is_default_ignorable(char)).join("")
-}
-
-pub fn single_spaced(text: Str) -> Text { unicode.words(text).join(" ") }
 
 // Writes a line that `read` reads back, even as a file's first.
 pub fn line_for(label: Str, cents: Int) -> Text {

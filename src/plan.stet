@@ -1,11 +1,10 @@
 // The accountant's plan: what each item can be hired for, and how much of it each unit needs.
-import ./entries
 import ./groups { Group, Unit }
 import ./hire_terms { need_of, needs_within }
 import ./hiring { Offer }
 import ./mistakes { Mistake }
+import ./names { add_unit, find_unit, group_called, name_key, read_names, unit_called }
 import ./sections { Need, NeedLine, Section }
-import ./sheet { find_unit }
 
 // `needs` is indexed by unit, and then by day.
 pub data Item { name: Text, is_shared: Bool, offers: List<Offer>, needs: List<List<Need>> }
@@ -44,30 +43,8 @@ pub data Plan { names: List<Text>, items: List<Item> }
 pub fn Plan.everyone(self) -> Group { groups.everyone(@names.size) }
 
 // Reads a group of the plan's units, such as `Main + Stunts`.
-pub fn Plan.read_group(self, text: Str) -> Group { @group_of(entries.read_names(text, none)) }
-
-fn Plan.group_of(self, named: [Text]) -> Group {
-  claim if succeeds {
-    every unit in 0..groups.max_units {
-      groups.has(result, unit) == any name in named { find_unit(@names, name) == unit }
-    }
-  }
-
-  var group: Group = 0
-  for done, name in named {
-    // Without this, the prover doesn't always find the proof in time.
-    invariant every member in 0..groups.max_units {
-      groups.has(group, member) == any at in 0..done { find_unit(@names, named[at]) == member }
-    }
-
-    unit = find_unit(@names, name)
-      else fail Mistake { message: "{name} isn't one of the plan's units: {@names.join(", ")}" }
-
-    if groups.has(group, unit) { fail Mistake { message: "{name} is named twice" } }
-    group |= groups.alone(unit)
-  }
-
-  group
+pub fn Plan.read_group(self, text: Str) -> Group {
+  group_called(@names, read_names(text, none), "the plan's units", none)
 }
 
 // Reads a plan. The units are the first item's, in its order.
@@ -111,7 +88,7 @@ fn from_sections(written: [Section]) -> Plan {
     invariant items.size == done
       and every at in 0..done { is_as_written(items[at], written[at], names) }
 
-    key = entries.name_key(section.name)
+    key = name_key(section.name)
     if line_of.get(key) is some(earlier) {
       fail Mistake {
         line: section.line,
@@ -133,7 +110,7 @@ fn from_sections(written: [Section]) -> Plan {
 
 fn unit_names(first: Section) -> List<Text> {
   var names = List<Text>()
-  for need in first.needs { sheet.add_unit(edit names, need.name, need.line) }
+  for need in first.needs { add_unit(edit names, need.name, need.line) }
   if names.is_empty() {
     fail Mistake {
       line: first.line,
@@ -187,11 +164,7 @@ fn needs_in(section: Section, names: [Text]) -> List<List<Need>> {
       any at in 0..done { find_unit(names, section.needs[at].name) == listed }
     }
 
-    unit = find_unit(names, need.name) else fail Mistake {
-      line: need.line,
-      message: "{need.name} isn't one of the first item's units: {names.join(", ")}",
-    }
-
+    unit = unit_called(names, need.name, "the first item's units", need.line)
     if line_of.get(unit) is some(earlier) {
       fail Mistake {
         line: need.line,

@@ -5,6 +5,7 @@ import ./groups { Group }
 import ./hire_terms { cost_of_days, cost_of_items, is_right_for, leaves_out_no_day }
 import ./hiring { Hires }
 import ./mistakes { Mistake }
+import ./names { label_among }
 import ./plan { Item, Plan }
 import ./sheet { Sheet }
 
@@ -30,7 +31,7 @@ pub fn sheet_for(plan: Plan) -> Sheet {
   var alone = List<Cost>()
   for group, total in totals {
     cost = Cost.of(total) else fail Mistake {
-      message: "{sheet.label_among(plan.names, group)} would cost {money(total)}, "
+      message: "{label_among(plan.names, group)} would cost {money(total)}, "
         + "but amounts go up to {money(Int.max_value())}",
     }
 

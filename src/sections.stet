@@ -5,6 +5,7 @@ import ./costs { Cost }
 import ./entries
 import ./hiring { Offer, PieceSize, max_quantity }
 import ./mistakes { Mistake }
+import ./names { name_key, read_names, single_spaced, visible }
 
 pub type Need = Int where 0 <= it <= max_quantity
 
@@ -57,10 +58,8 @@ fn read_heading(text: Str, line: Int) -> Section {
     else => fail Mistake { line, message: "expected an item, as in [Power] or [Security] shared" }
   }
 
-  name = entries.single_spaced(inside)
-  if entries.name_key(name).is_empty() {
-    fail Mistake { line, message: "an item's name is missing" }
-  }
+  name = single_spaced(inside)
+  if name_key(name).is_empty() { fail Mistake { line, message: "an item's name is missing" } }
 
   if not is_shared and says_shared(name) {
     fail Mistake {
@@ -88,7 +87,7 @@ fn cut_at_closing_bracket(text: Str) -> (Str, Str?) {
 // Returns true if a name has the word "shared", in any case. An invisible character can't hide the
 // word, either by splitting it or by standing in for the space beside it.
 fn says_shared(name: Str) -> Bool {
-  [name, entries.visible(name)].any(spelling => {
+  [name, visible(name)].any(spelling => {
     words = unicode.split_where(spelling, char => not unicode.is_letter(char))
     words.any(word => unicode.equals_no_case(word, "shared"))
   })
@@ -108,7 +107,7 @@ fn read_offer(text: Str, line: Int) -> OfferLine {
 }
 
 fn read_needs(unit: Str, needs: Str, line: Int) -> NeedLine {
-  [name] = entries.read_names(unit, line)
+  [name] = read_names(unit, line)
     else fail Mistake { line, message: "a plan has one unit on each line" }
 
   by_day = unicode.words(needs).map(number => read_quantity(number, "need", 0, line))

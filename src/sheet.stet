@@ -3,6 +3,10 @@ import ./costs { Cost, Costs, Split }
 import ./entries { Entry }
 import ./groups { Group, Unit, UnitCount }
 import ./mistakes { Mistake }
+import ./names { add_unit, find_unit, group_called, label_among, unit_called }
+
+// How a refusal describes a sheet's units.
+const known_as = "the units with a cost of its own"
 
 pub data Sheet { names: List<Text>, costs: Costs } where names.size == costs.unit_count
 
@@ -112,7 +116,7 @@ fn Sheet.proposal_in(self, lines: [Entry]) -> Split {
 
     [name] = entry.names
       else fail Mistake { line: entry.line, message: "a proposal has one unit on each line" }
-    unit = unit_called(name, entry, @names)
+    unit = unit_called(@names, name, known_as, entry.line)
     if line_of.get(unit) is some(earlier) {
       fail Mistake {
         line: entry.line,
@@ -133,10 +137,6 @@ fn Sheet.proposal_in(self, lines: [Entry]) -> Split {
 
 pub fn Sheet.label(self, group: Group) -> Text { label_among(@names, group) }
 
-pub fn label_among(names: [Text], group: Group) -> Text {
-  groups.members(group).map(unit => names[unit]).join(" + ")
-}
-
 fn unit_names(lines: [Entry]) -> List<Text> {
   var names = List<Text>()
   for entry in lines {
@@ -146,47 +146,6 @@ fn unit_names(lines: [Entry]) -> List<Text> {
   names
 }
 
-// Adds the unit that a line names, unless it's already there.
-pub fn add_unit(edit names: List<Text>, name: Str, line: Int) {
-  if find_unit(names, name) is not none { return }
-  if names.size == groups.max_units {
-    fail Mistake {
-      line,
-      message: "{name} is one unit too many: up to {groups.max_units} can share a bill",
-    }
-  }
-
-  names.push(name)
-}
-
-pub fn find_unit(names: [Text], name: Str) -> Unit? {
-  key = entries.name_key(name)
-  try names.find_where(each => entries.name_key(each) == key)
-}
-
-fn unit_called(name: Str, entry: Entry, names: [Text]) -> Unit {
-  find_unit(names, name) else fail Mistake {
-    line: entry.line,
-    message: "{name} isn't one of the units with a cost of its own: {names.join(", ")}",
-  }
-}
-
 fn group_in(entry: Entry, names: [Text]) -> Group {
-  claim if succeeds {
-    every unit in 0..groups.max_units {
-      groups.has(result, unit) == any name in entry.names { find_unit(names, name) == unit }
-    }
-  }
-
-  var group: Group = 0
-  for name in entry.names {
-    unit = unit_called(name, entry, names)
-    if groups.has(group, unit) {
-      fail Mistake { line: entry.line, message: "{name} is named twice" }
-    }
-
-    group |= groups.alone(unit)
-  }
-
-  group
+  group_called(names, entry.names, known_as, entry.line)
 }

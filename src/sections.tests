@@ -169,3 +169,45 @@ test "no space but a plain one or a tab makes two days of one need" {
     }
   }
 }
+
+// Returns how the refusal of these needs starts, if there's one. It looks for each kind of mistake
+// in the whole line before it looks for the next kind.
+fn plain_refusal(written: Str) -> Text? {
+  words = unicode.words(written)
+  if words.first_where(word => not (word.to_int() is some(need) and need <= 10_000)) is some(word) {
+    return "expected a need from 0 to 10000, with no commas, but found \"{word}\""
+  }
+
+  if words.is_empty() { return "expected a need for each day" }
+  if written.split('\t').list()[1..].any(cell => unicode.trim(cell).is_empty()) {
+    return "a tab has no need after it"
+  }
+
+  if unicode.trim(written).contains("\u{a0}") { return "an unusual space" }
+  word = try words.first_where(each => each.size > 1 and each.starts_with("0"))
+  "the need {word} starts with 0"
+}
+
+test "a short line of needs with several mistakes is refused for the one that ranks first" {
+  for pieces in arrangements(["0", "700", "x", " ", "\t", "\u{a0}"], 6) {
+    written = pieces.join("")
+    expected = plain_refusal(written)
+    _ = read("[Meals]\nMain ={written}") catch mistake {
+      expect expected is some(start) and mistake.message.starts_with(start)
+      continue
+    }
+
+    expect expected is none
+  }
+}
+
+test "a line's characters are checked first, then its place, its name and its needs" {
+  (text, message) = each(
+    ("A + B\u{1b} = x", "the line has a control character in it"),
+    ("A + B = x", "expected an item first, as in [Power]"),
+    ("[Power]\nA + B = x", "a plan has one unit on each line"),
+    ("[Power]\nA + = x", "a unit's name is missing"),
+  )
+
+  expect read(text) fails Mistake { message, .. }
+}

@@ -1,6 +1,7 @@
 // The lines that costs and proposals are written in, such as `Main + Stunts = 1,250.00`.
 import unicode
 import ./amounts { money, read_amount }
+import ./lines
 import ./mistakes { Mistake }
 import ./names { read_names }
 
@@ -11,39 +12,10 @@ pub fn read(text: Str) -> List<Entry> {
   var entries = List<Entry>()
   for index, written in text.lines() {
     line = index + 1
-    if content_of(written, line) is some(content) { entries.push(read_entry(content, line)) }
+    if lines.has_content(written, line) { entries.push(read_entry(written, line)) }
   }
 
   entries
-}
-
-// Returns what a line says, or none if it's blank or a comment.
-pub fn content_of(written: Str, line: Int) -> Text? {
-  trimmed = unicode.trim(written)
-
-  // An editor may show this as several lines, so a comment could hide the costs below it.
-  if trimmed.chars.any(char => is_line_break(char)) {
-    fail Mistake {
-      line,
-      message: "the line has an unusual line break in it: end each line with LF or CR LF",
-    }
-  }
-
-  // A comment needs its space, so that a unit called #2 isn't silently left out.
-  if trimmed.is_empty() or unicode.words(trimmed)[0] == "#" { return none }
-
-  // Names are printed, so they mustn't be able to control the terminal.
-  content = trimmed.replace("\t", " ")
-  if content.chars.any(char => char.is_unsafe_to_print()) {
-    fail Mistake { line, message: "the line has a control character in it" }
-  }
-
-  content
-}
-
-// Unicode's line breaks, apart from LF.
-fn is_line_break(char: Char) -> Bool {
-  char is '\r' | '\u{b}' | '\u{c}' | '\u{85}' | '\u{2028}' | '\u{2029}'
 }
 
 fn read_entry(text: Str, line: Int) -> Entry {
@@ -52,7 +24,9 @@ fn read_entry(text: Str, line: Int) -> Entry {
     message: "expected units and an amount, as in Main + Stunts = 1,250.00",
   }
 
-  Entry { line, names: read_names(before, line), cents: read_amount(unicode.trim(after), line) }
+  // A refusal quotes the amount, so that's left with no tab in it.
+  amount = unicode.trim(after).replace("\t", " ")
+  Entry { line, names: read_names(before, line), cents: read_amount(amount, line) }
 }
 
 // Writes a line that `read` reads back, even as a file's first.

@@ -52,6 +52,7 @@ test "however the lines end, each cost that's shown is read, or the file is refu
 test "other mistakes are named, with their line" {
   (text, message) = each(
     ("Main 5", "expected units and an amount, as in Main + Stunts = 1,250.00"),
+    ("Main = 1\t250", "expected an amount such as 1250 or 1,250.00, but found \"1 250\""),
     ("= 5", "a unit's name is missing"),
     ("\u{200b} = 5", "a unit's name is missing"),
     ("Main + = 5", "a unit's name is missing"),

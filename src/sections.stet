@@ -2,8 +2,8 @@
 import unicode
 import ./amounts { read_amount }
 import ./costs { Cost }
-import ./entries
 import ./hiring { Offer, PieceSize, max_quantity }
+import ./lines
 import ./mistakes { Mistake }
 import ./names { name_key, read_names, single_spaced, visible }
 
@@ -28,30 +28,30 @@ pub fn read(text: Str) -> List<Section> {
   var sections = List<Section>()
   for index, written in text.lines() {
     line = index + 1
-    content = entries.content_of(written, line) else continue
+    if not lines.has_content(written, line) { continue }
 
-    // A unit's name may start with a bracket too.
-    if content.starts_with("[") and not content.has('=') {
-      sections.push(read_heading(content, line))
+    // A line with = is a unit's, even if its name starts with a bracket.
+    (start, needs) = written.cut('=')
+    if needs is none and unicode.trim(start).strip_prefix("[") is some(heading) {
+      sections.push(read_heading(heading, line))
       continue
     }
 
     edit section = sections.last()
       else fail Mistake { line, message: "expected an item first, as in [Power]" }
 
-    // Needs are read as they were written, since the content has lost its tabs.
-    if written.cut('=') is (name, some(needs)) {
-      section.needs.push(read_needs(name, needs, line))
-    } else {
-      section.offers.push(read_offer(content, line))
+    match needs {
+      some(days) => section.needs.push(read_needs(start, days, line))
+      none => section.offers.push(read_offer(start, line))
     }
   }
 
   sections
 }
 
+// Reads what follows a heading's opening bracket.
 fn read_heading(text: Str, line: Int) -> Section {
-  (inside, after) = cut_at_closing_bracket(text.trim_prefix("["))
+  (inside, after) = cut_at_closing_bracket(text)
   is_shared = match after.map(mark => unicode.trim(mark)) {
     some("") => false
     some("shared") => true

@@ -14,8 +14,7 @@ pub fn has_content(written: Str, line: Int) -> Bool {
     }
   }
 
-  // A comment needs its space, so that a unit called #2 isn't silently left out.
-  if trimmed.is_empty() or unicode.words(trimmed)[0] == "#" { return false }
+  if trimmed.is_empty() or is_comment(trimmed) { return false }
 
   // Names are printed, so they mustn't be able to control the terminal.
   if trimmed.chars.any(char => char != '\t' and char.is_unsafe_to_print()) {
@@ -23,6 +22,12 @@ pub fn has_content(written: Str, line: Int) -> Bool {
   }
 
   true
+}
+
+// A comment needs its space, so that a unit called #2 isn't silently left out.
+fn is_comment(trimmed: Str) -> Bool {
+  rest = trimmed.strip_prefix("#") else return false
+  rest.chars.first().map(char => char.is_space()) else true
 }
 
 // Unicode's line breaks, apart from LF.

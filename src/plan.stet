@@ -172,7 +172,7 @@ fn needs_in(section: Section, names: [Text]) -> List<List<Need>> {
       }
     }
 
-    check_days(need, section.needs[0])
+    check_day_count(need, section.needs[0])
     needs[unit] = need.by_day
     line_of[unit] = need.line
   }
@@ -186,7 +186,7 @@ fn needs_in(section: Section, names: [Text]) -> List<List<Need>> {
   needs
 }
 
-fn check_days(need: NeedLine, first: NeedLine) {
+fn check_day_count(need: NeedLine, first: NeedLine) {
   if need.by_day.size != first.by_day.size {
     days = need.by_day.size.with_noun("day", "days")
     fail Mistake {

@@ -106,46 +106,62 @@ fn read_offer(text: Str, line: Int) -> OfferLine {
   OfferLine { line, offer: Offer { size, price } }
 }
 
-fn read_needs(unit: Str, needs: Str, line: Int) -> NeedLine {
+fn read_needs(unit: Str, days: Str, line: Int) -> NeedLine {
   [name] = read_names(unit, line)
     else fail Mistake { line, message: "a plan has one unit on each line" }
 
-  by_day = unicode.words(needs).map(number => read_quantity(number, "need", 0, line))
+  NeedLine { line, name, by_day: read_days(days, line) }
+}
+
+// Reads a need for each day. Each has to be a number in range, with no doubt about its day. A line
+// with several mistakes is refused for its first wrong number, or else by the doubts' ranks.
+fn read_days(text: Str, line: Int) -> List<Need> {
+  var by_day = List<Need>(), doubt: Doubt? = none, rest = text
+  for number in unicode.words(text) {
+    (gap, some(after)) = rest.cut_text(number) else panic("the next word is in the rest")
+    found = doubt_about(number, gap, is_first: by_day.is_empty())
+    if rank(found) < rank(doubt) { doubt = found }
+    by_day.push(read_quantity(number, "need", 0, line))
+    rest = after
+  }
+
   if by_day.is_empty() {
     fail Mistake { line, message: "expected a need for each day, as in Main = 180 180" }
   }
 
-  check_days_are_clear(needs, line)
-  NeedLine { line, name, by_day }
+  if rest.has('\t') { doubt = :empty_cell }
+  if doubt is some(reason) { fail Mistake { line, message: reason.message() } }
+  by_day
 }
 
-// Refuses needs whose days may not be the ones that were meant.
-fn check_days_are_clear(needs: Str, line: Int) {
+// A sign that a line's days aren't the ones that were meant.
+type Doubt = empty_cell | unusual_space | leading_zero(Str)
+
+// `gap` is the space between the number and the one before it, or the `=` if it's the first.
+fn doubt_about(number: Str, gap: Str, is_first: Bool) -> Doubt? {
   // In a row from a spreadsheet, each tab starts a cell. Skipping one would move the later days.
-  if needs.split('\t').list()[1..].any(cell => unicode.trim(cell).is_empty()) {
-    fail Mistake {
-      line,
-      message: "a tab has no need after it: write 0 for a day with no need, or take the tab out",
-    }
-  }
+  if gap.bytes.count(byte => byte == '\t') > 1 { return :empty_cell }
 
   // Each of these is a sign of one need with a space between its thousands, as in 1 050.
-  if unicode.trim(needs).chars.any(char => char.is_space() and char is not ' ' | '\t') {
-    fail Mistake {
-      line,
-      message: "an unusual space, such as a no-break one, is between two needs: "
-        + "write a need with no space in it, as in 1200, and plain spaces or tabs between days",
-    }
-  }
+  if not is_first and gap.bytes.any(byte => byte is not ' ' | '\t') { return :unusual_space }
+  if number.starts_with("0") and number != "0" { return :leading_zero(number) }
+  none
+}
 
-  for number in unicode.words(needs) {
-    if number.starts_with("0") and number != "0" {
-      fail Mistake {
-        line,
-        message: "the need {number} starts with 0: "
-          + "write a need with no space in it or 0 before it, as in 1050 or 50",
-      }
-    }
+table rank(doubt: Doubt?) -> Int {
+  some(:empty_cell)      => 1
+  some(:unusual_space)   => 2
+  some(:leading_zero(_)) => 3
+  none                   => 4
+}
+
+fn Doubt.message(self) -> Text {
+  match self {
+    :empty_cell => "a tab has no need after it: write 0 for a day with no need, or take the tab out"
+    :unusual_space => "an unusual space, such as a no-break one, is between two needs: "
+      + "write a need with no space in it, as in 1200, and plain spaces or tabs between days"
+    :leading_zero(number) => "the need {number} starts with 0: "
+      + "write a need with no space in it or 0 before it, as in 1050 or 50"
   }
 }
 

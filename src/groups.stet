@@ -27,8 +27,10 @@ pub fn members(group: Group) -> List<Unit> {
 
 // Lists every group as people would: the single units, then the pairs, and so on up to everyone.
 pub fn by_size(unit_count: UnitCount) -> List<Group> {
-  claim every group in 1..1 << unit_count { result.has(group) }
   claim is_permutation(result, range_list(1, 1 << unit_count))
+
+  // That covers this, but without it, the prover can't show that a sheet has every group's line.
+  claim every group in 1..1 << unit_count { result.has(group) }
 
   var all = List<Group>()
   for group in 1..=everyone(unit_count) { all.push(group) }

@@ -118,19 +118,17 @@ fn main() -> u8 {
   claim cli.read<Options> called
   claim after cli.read<Options>(_) returned options { run(options) called }
 
-  // Unless output is lost, the whole report is printed, and the exit code is its verdict.
+  // Whatever output is lost, even the help, the exit code says so.
+  claim if io.with_stdout failed _ { result == 3 }
+
+  // Otherwise the whole report is printed, and the exit code is its verdict.
   claim every run(_) returned answer {
-    if io.with_stdout failed _ {
-      result == 3
-    } else {
+    if not (io.with_stdout failed _) {
       io.printed() == answer.text.bytes and result == if answer.finds_fault { 1 } else { 0 }
     }
   }
 
   claim if run failed _ { result == 2 and io.with_stdout never called }
-
-  // Whatever output is lost, even the help, the exit code says so.
-  claim if io.with_stdout failed _ { result == 3 }
 
   // If cli printed the help, it would exit with 101 when that's lost.
   options = cli.read<Options>("split-bill", reject_repeats: true, prints_help: false) catch e {

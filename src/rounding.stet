@@ -3,7 +3,7 @@ part lemmas/rounding
 
 import ./costs { Costs, Split }
 import ./groups { Group, Unit }
-import ./terms { is_best_rounding, is_in, moved_in_all, overcharges_no_more, rounds, whole }
+import ./terms { is_best_rounding, is_in, moved_in_all, rounds, whole }
 
 // Rounds each share up or down to a cent, so that they still add up to the bill.
 //
@@ -12,11 +12,6 @@ import ./terms { is_best_rounding, is_in, moved_in_all, overcharges_no_more, rou
 // then the second, and so on.
 pub fn to_cents(costs: Costs, exact: Split) -> Split {
   require exact.shares.size == costs.unit_count
-  claim rounds(costs, exact, result)
-  claim every other: Split {
-    if rounds(costs, exact, other) { overcharges_no_more(costs, result, other) }
-  }
-
   claim is_best_rounding(costs, exact, result)
 
   choices = all_roundings(costs, exact)

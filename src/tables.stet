@@ -183,7 +183,6 @@ fn not_shown(group_count: Int, overcharged: Int) -> Text {
 
 // Lists the groups that could walk away from the bill.
 pub fn least_happy_first(sheet: Sheet, cents: Split) -> List<Group> {
-  claim every group in 1..whole(sheet.costs) { result.has(group) }
   claim is_permutation(result, range_list(1, whole(sheet.costs)))
   claim every at in 1..result.size {
     saved(sheet.costs, cents, result[at - 1]) <= saved(sheet.costs, cents, result[at])

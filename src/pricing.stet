@@ -54,47 +54,35 @@ pub fn hired_by(plan: Plan, group: Group) -> List<DaysHire> {
   claim result.sum(hire => hire.cost) == cost_of_items(plan.items, group)
 
   var hired = List<DaysHire>()
-  for at, item in plan.items {
+  for at in 0..plan.items.size {
     invariant every hire in hired { is_right_for(plan, group, hire) }
-    invariant every earlier in 0..at {
-      leaves_out_no_day(
-        hired,
-        earlier,
-        plan.items[earlier],
-        group,
-        plan.items[earlier].needs[0].size,
-      )
+    invariant every earlier, item in plan.items[..at] {
+      leaves_out_no_day(hired, earlier, item, group, item.needs[0].size)
     }
 
     invariant hired.sum(hire => hire.cost) == cost_of_items(plan.items[..at], group)
 
-    hires = hires_for(item)
-    for day in 0..item.day_count() {
-      invariant every hire in hired { is_right_for(plan, group, hire) }
-      invariant every earlier in 0..at {
-        leaves_out_no_day(
-          hired,
-          earlier,
-          plan.items[earlier],
-          group,
-          plan.items[earlier].needs[0].size,
-        )
-      }
+    hired.append(hired_of_item(plan, at, group))
+  }
 
-      invariant leaves_out_no_day(hired, at, item, group, day)
-      invariant hired.sum(hire => hire.cost)
-        == cost_of_items(plan.items[..at], group) + cost_of_days(item, group, day)
+  hired
+}
 
-      need = item.need(group, day)
-      if need == 0 { continue }
-      hired.push(DaysHire {
-        item: at,
-        day,
-        need,
-        counts: hires.counts(need),
-        cost: hires.cost(need),
-      })
-    }
+// Lists what a group hires of the plan's item at this index.
+fn hired_of_item(plan: Plan, at: Size, group: Group) -> List<DaysHire> {
+  proved require at < plan.items.size
+  spec day_count = plan.items[at].needs[0].size
+  claim every hire in result { is_right_for(plan, group, hire) }
+  claim leaves_out_no_day(result, at, plan.items[at], group, day_count)
+  claim result.sum(hire => hire.cost) == cost_of_days(plan.items[at], group, day_count)
+
+  item = plan.items[at]
+  hires = hires_for(item)
+  var hired = List<DaysHire>()
+  for day in 0..item.day_count() {
+    need = item.need(group, day)
+    if need == 0 { continue }
+    hired.push(DaysHire { item: at, day, need, counts: hires.counts(need), cost: hires.cost(need) })
   }
 
   hired

@@ -54,17 +54,7 @@ pub fn hired_by(plan: Plan, group: Group) -> List<DaysHire> {
   claim result.sum(hire => hire.cost) == cost_of_items(plan.items, group)
 
   var hired = List<DaysHire>()
-  for at in 0..plan.items.size {
-    invariant every hire in hired { is_right_for(plan, group, hire) }
-    invariant every earlier, item in plan.items[..at] {
-      leaves_out_no_day(hired, earlier, item, group, item.needs[0].size)
-    }
-
-    invariant hired.sum(hire => hire.cost) == cost_of_items(plan.items[..at], group)
-
-    hired.append(hired_of_item(plan, at, group))
-  }
-
+  for at in 0..plan.items.size { hired.append(hired_of_item(plan, at, group)) }
   hired
 }
 

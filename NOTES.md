@@ -27,7 +27,7 @@ These are the rules that neither SPEC.md nor README.md gives.
 ### Splits
 - A share can be negative, which means that the unit is paid to take part.
 - A group that pays just what it would alone is satisfied, and a single unit is a group like any other. So when every split overcharges somebody, a unit may pay more than its own cost. Some books call this version the prenucleolus.
-- The shares in cents are the rounding whose worst overcharge is least. Only the worst counts, so when some group has to be overcharged, an odd cent can overcharge another that the exact shares satisfy. The exception is in rule 5: if every rounding overcharges a group, they're a split within that rule's reach that satisfies every group, if there's one. Either way, a tie goes to the nearest to the exact shares. If that ties too, the first unit pays an odd cent if it can, then the second, and so on.
+- The shares in cents are the rounding whose worst overcharge is least. Only the worst counts, so when some group has to be overcharged, an odd cent can overcharge another that the exact shares satisfy. But if every rounding overcharges a group, and moving each share by less than five cents can satisfy them all, the shares move. Of the choices that are left either way, the nearest to the exact shares is taken. In a tie, the first unit pays an odd cent if it can, then the second, and so on.
 - The groups that prove an overcharge are among those that the exact shares overcharge the most. Each is listed once, with the smallest whole counts that work, and there are no more of them than there are units. They needn't overlap, as when the bill is more than the units' own costs put together.
 - Savings are worked out from the shares in whole cents.
 - A proposal that doesn't add up still has its savings shown. One that leaves out a unit is wrong input.

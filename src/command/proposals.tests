@@ -197,3 +197,11 @@ test "a second proposal is refused, so that it can't pass for the first" with sc
       == refusal("--test was given twice (see --help)")
   })
 }
+
+test "a proposal is set beside the shares that have moved, and not a rounding" with scenarios {
+  with_tool(() => {
+    write_file("proposal", "A=1000\nB=1000\nC=1000\nD=1000\nE=1000\nF=1000")
+    tested = run_on(six_units(10_000), "--test proposal")
+    expect tested.exit_code == 0 and tested.stdout.contains("\nA       1,000.00     949.99 ")
+  })
+}

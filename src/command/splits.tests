@@ -1,5 +1,5 @@
 // Splitting the bill in a costs file.
-import server/scenarios { CommandResult, run_command, write_file }
+import server/scenarios { CommandResult, run_command }
 import ../groups
 import ../main {
   film_units, half_cent_costs, harbor_shares, quarry_proof, run_on, six_units, with_tool,
@@ -163,11 +163,6 @@ test "no group is overcharged if whole cents can avoid it, though no rounding ca
     ran = run_on(six_units(10_000))
     expect ran.exit_code == 0 and not ran.stdout.contains("  overcharged\n")
     expect ran.stdout.starts_with(expected)
-
-    // A proposal is set beside those same shares.
-    write_file("proposal", "A=1000\nB=1000\nC=1000\nD=1000\nE=1000\nF=1000")
-    tested = run_command("costs --test proposal")
-    expect tested.exit_code == 0 and tested.stdout.contains("\nA       1,000.00     949.99 ")
   })
 }
 

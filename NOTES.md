@@ -33,7 +33,7 @@ These are the rules that neither SPEC.md nor README.md gives.
 - A proposal that doesn't add up still has its savings shown. One that leaves out a unit is wrong input.
 
 ### Options
-- A run takes a costs file or a plan, and at most one of `--test`, `--hire` and `--costs`. The last two need a plan. An option that's given twice is refused.
+- A run takes a costs file or a plan, and at most one of `--test`, `--hire` and `--costs`. The last two need a plan. An option that takes a value, such as `--test` or `--top`, is refused if it's given twice.
 - The N of `--top` is a whole number without commas. The table keeps just N groups even if the next is tied with the last of them, and its columns are only as wide as the headings and those rows need.
 
 ### Plans
